@@ -1,0 +1,15 @@
+// Stencils for the other tests to share.
+import ./stencils { Stencils }
+
+// Reads three stencils, in which # is a cell that's kept and . is one that's cut.
+pub fn stencils_from(picture: Str) -> Stencils {
+  var stencils = [false; 27]
+  for cell, symbol in picture.replace(" ", "").bytes { stencils[cell] = symbol == '#' }
+  stencils
+}
+
+// Pascal's triangle modulo 3, which drops every triangle that points down.
+pub const pascal = stencils_from("##.##.#.# ##.##.#.# ##.##.#.#")
+
+// These have no symmetry and keep cells that point down, so they show up a swap or a wrong turn.
+pub const uneven = stencils_from("###.###.# #.##.#### ###.#.##.")

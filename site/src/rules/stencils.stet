@@ -1,0 +1,43 @@
+// The three stencils, and the lace that they make together.
+import ./grid { Position, Strip, Tile, positions }
+
+pub table Scale | label: Str {
+  large         | "Large"
+  middle        | "Middle"
+  small         | "Small"
+}
+
+// The cells of all three stencils are numbered together, from the large stencil to the small one.
+pub type Cell = Int where 0 <= it < 27
+
+pub const cells: List<Cell> = List.filled_by(27, i => i)
+
+pub fn cell_at(scale: Scale, position: Position) -> Cell { 9 * Int(scale) + position }
+
+pub fn scale_of(cell: Cell) -> Scale { Scale.all[cell / 9] }
+
+pub fn position_of(cell: Cell) -> Position { cell % 9 }
+
+// For each cell, whether it's kept.
+pub type Stencils = [Bool; 27]
+
+// A tiny triangle remains exactly when all three stencils keep its position at their own scale.
+pub fn remains(stencils: Stencils, tile: Tile) -> Bool {
+  stencils[cell_at(:large, tile.large)]
+    and stencils[cell_at(:middle, tile.middle)]
+    and stencils[cell_at(:small, tile.small)]
+}
+
+// What a count means: of all 729 tiles, how many lie in the strip and remain.
+pub spec fn pieces_in(stencils: Stencils, strip: Strip) -> Int {
+  positions.sum(large => positions.sum(middle => positions.count(small => {
+    tile = Tile { large, middle, small }
+    strip.holds(tile) and remains(stencils, tile)
+  })))
+}
+
+pub fn is_empty(stencils: Stencils, scale: Scale) -> Bool {
+  claim result == every position in 0..9 { not stencils[cell_at(scale, position)] }
+
+  positions.all(position => not stencils[cell_at(scale, position)])
+}
