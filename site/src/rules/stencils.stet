@@ -28,12 +28,19 @@ pub fn remains(stencils: Stencils, tile: Tile) -> Bool {
     and stencils[cell_at(:small, tile.small)]
 }
 
+pub spec fn is_piece(stencils: Stencils, strip: Strip, tile: Tile) -> Bool {
+  strip.holds(tile) and remains(stencils, tile)
+}
+
 // What a count means: of all 729 tiles, how many lie in the strip and remain.
 pub spec fn pieces_in(stencils: Stencils, strip: Strip) -> Int {
-  positions.sum(large => positions.sum(middle => positions.count(small => {
-    tile = Tile { large, middle, small }
-    strip.holds(tile) and remains(stencils, tile)
-  })))
+  positions.sum(
+    large => positions.sum(middle => positions.count(small => is_piece(stencils, strip, Tile {
+      large,
+      middle,
+      small,
+    })))
+  )
 }
 
 pub fn is_empty(stencils: Stencils, scale: Scale) -> Bool {

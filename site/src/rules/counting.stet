@@ -1,0 +1,100 @@
+// Counting a strip without visiting its tiles. The count is a sum of four parts, each of which is a
+// product of one small number from each stencil. The solver and the hints both rest on this.
+import ./grid { Band, Corner, Position, Strip, Tile, band, points_down, positions, turned }
+import ./stencils { Cell, Scale, Stencils, cell_at, is_piece, pieces_in }
+
+part lemmas/counting
+
+// Some of the cells of one stencil.
+pub type Group = List<Cell> where it.size <= 9
+
+// A part of a strip has one tile for each choice of a cell from all three of its groups.
+pub data Part { large: Group, middle: Group, small: Group }
+
+pub fn Part.cells(self, scale: Scale) -> [Cell] {
+  match scale {
+    :large => @large
+    :middle => @middle
+    :small => @small
+  }
+}
+
+pub fn Part.holds(self, tile: Tile) -> Bool {
+  @large.has(cell_at(:large, tile.large))
+    and @middle.has(cell_at(:middle, tile.middle))
+    and @small.has(cell_at(:small, tile.small))
+}
+
+pub fn kept_among(stencils: Stencils, cells: [Cell]) -> Int { cells.count(cell => stencils[cell]) }
+
+pub fn Part.count(self, stencils: Stencils) -> Int {
+  kept_among(stencils, @large) * kept_among(stencils, @middle) * kept_among(stencils, @small)
+}
+
+// The cells that a strip crosses, sorted into parts by whether the large triangle and the middle
+// one take their stencils upright or turned. A part that the strip misses has an empty group.
+pub type Crossing { pub readonly strip: Strip, pub readonly parts: [Part; 4] }
+  // Whatever the stencils are, the parts add up to the pieces in the strip.
+  claim every stencils: Stencils { total(@parts, stencils) == pieces_in(stencils, @strip) }
+
+pub fn Crossing.new(strip: Strip) -> Crossing {
+  claim result.strip == strip
+
+  parts = [
+    part_of(strip, false, false),
+    part_of(strip, false, true),
+    part_of(strip, true, false),
+    part_of(strip, true, true),
+  ]
+
+  prove every stencils: Stencils { total(parts, stencils) == pieces_in(stencils, strip) } by {
+    parts_add_up(stencils, strip)
+  }
+
+  Crossing { strip, parts }
+}
+
+pub fn Crossing.count(self, stencils: Stencils) -> Int {
+  claim result == pieces_in(stencils, @strip)
+
+  total(@parts, stencils)
+}
+
+fn total(parts: [Part; 4], stencils: Stencils) -> Int {
+  parts[0].count(stencils)
+    + parts[1].count(stencils)
+    + parts[2].count(stencils)
+    + parts[3].count(stencils)
+}
+
+fn part_of(strip: Strip, large_down: Bool, middle_down: Bool) -> Part {
+  Part {
+    large: cells_at(:large, positions.filter(p => crosses_large(strip, large_down, p))),
+    middle: cells_at(
+      :middle,
+      positions.filter(p => crosses_middle(strip, large_down, middle_down, p)),
+    ),
+    small: cells_at(
+      :small,
+      positions.filter(p => crosses_small(strip, large_down != middle_down, p)),
+    ),
+  }
+}
+
+fn cells_at(scale: Scale, chosen: [Position]) -> List<Cell> {
+  chosen.map(position => cell_at(scale, position))
+}
+
+// The three digits of a row, in base 3, are the bands that it follows at the three scales.
+fn crosses_large(strip: Strip, is_down: Bool, position: Position) -> Bool {
+  points_down(position) == is_down and band(strip.corner, position) == strip.row / 9
+}
+
+fn crosses_middle(strip: Strip, is_turned: Bool, is_down: Bool, position: Position) -> Bool {
+  points_down(position) == is_down
+    and turned(band(strip.corner, position), is_turned) == strip.row / 3 % 3
+}
+
+fn crosses_small(strip: Strip, is_turned: Bool, position: Position) -> Bool {
+  turned(band(strip.corner, position), is_turned) == strip.row % 3
+}
