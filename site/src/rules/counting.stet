@@ -1,7 +1,7 @@
 // Counting a strip without visiting its tiles. The count is a sum of four parts, each of which is a
 // product of one small number from each stencil. The solver and the hints both rest on this.
 import ./grid { Band, Corner, Position, Strip, Tile, band, points_down, positions, turned }
-import ./stencils { Cell, Scale, Stencils, cell_at, is_piece, pieces_in }
+import ./stencils { Cell, Scale, Stencils, cell_at, is_piece, is_within, pieces_in }
 
 part lemmas/counting
 
@@ -58,6 +58,18 @@ pub fn Crossing.count(self, stencils: Stencils) -> Int {
   claim result == pieces_in(stencils, @strip)
 
   total(@parts, stencils)
+}
+
+// Keeping more cells never makes a count smaller.
+pub proof fn counts_grow(fewer: Stencils, more: Stencils, crossing: Crossing) {
+  require is_within(fewer, more)
+  claim pieces_in(fewer, crossing.strip) <= pieces_in(more, crossing.strip)
+
+  prove every one in crossing.parts { one.count(fewer) <= one.count(more) } by {
+    part_grows(fewer, more, one)
+  }
+
+  prove total(crossing.parts, fewer) <= total(crossing.parts, more)
 }
 
 fn total(parts: [Part; 4], stencils: Stencils) -> Int {

@@ -48,3 +48,7 @@ pub fn is_empty(stencils: Stencils, scale: Scale) -> Bool {
 
   positions.all(position => not stencils[cell_at(scale, position)])
 }
+
+pub spec fn is_within(fewer: Stencils, more: Stencils) -> Bool {
+  every cell in 0..27 { more[cell] or not fewer[cell] }
+}

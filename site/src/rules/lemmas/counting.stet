@@ -137,3 +137,17 @@ proof fn parts_add_up(stencils: Stencils, strip: Strip) {
   part_is_product(stencils, strip, true, false)
   part_is_product(stencils, strip, true, true)
 }
+
+proof fn group_grows(fewer: Stencils, more: Stencils, cells: [Cell]) {
+  require is_within(fewer, more)
+  claim kept_among(fewer, cells) <= kept_among(more, cells)
+}
+
+proof fn part_grows(fewer: Stencils, more: Stencils, one: Part) {
+  require is_within(fewer, more)
+  claim one.count(fewer) <= one.count(more)
+
+  group_grows(fewer, more, one.large)
+  group_grows(fewer, more, one.middle)
+  group_grows(fewer, more, one.small)
+}

@@ -1,0 +1,46 @@
+// What the player has decided about each cell, and what that says about the lace.
+import json { Json }
+import ./stencils { Cell, Stencils }
+
+pub type Mark = open | kept | cut
+pub Mark is Json
+
+pub type Marks = [Mark; 27]
+
+pub const blank: Marks = [Mark.open; 27]
+
+pub fn mark_for(is_kept: Bool) -> Mark {
+  if is_kept { :kept } else { :cut }
+}
+
+pub fn marks_of(stencils: Stencils) -> Marks {
+  claim every cell in 0..27 { result[cell] == mark_for(stencils[cell]) }
+
+  var marks = blank
+  for cell in 0..27 { marks[cell] = mark_for(stencils[cell]) }
+  marks
+}
+
+pub spec fn agrees(marks: Marks, stencils: Stencils) -> Bool {
+  every cell in 0..27 {
+    marks[cell] == :open or marks[cell] == mark_for(stencils[cell])
+  }
+}
+
+// The stencils that are still possible keep all that `least` does, and no more than `most` does.
+pub data Bounds { least: Stencils, most: Stencils }
+
+pub fn Bounds.new(marks: Marks) -> Bounds {
+  claim every cell in 0..27 { result.least[cell] == (marks[cell] == :kept) }
+  claim every cell in 0..27 { result.most[cell] == (marks[cell] != :cut) }
+
+  var least = [false; 27], most = [false; 27]
+  for cell in 0..27 {
+    least[cell] = marks[cell] == :kept
+    most[cell] = marks[cell] != :cut
+  }
+
+  Bounds { least, most }
+}
+
+pub fn Bounds.is_open(self, cell: Cell) -> Bool { @least[cell] != @most[cell] }
