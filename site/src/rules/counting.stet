@@ -40,13 +40,7 @@ pub type Crossing { pub readonly strip: Strip, pub readonly parts: [Part; 4] }
 pub fn Crossing.new(strip: Strip) -> Crossing {
   claim result.strip == strip
 
-  parts = [
-    part_of(strip, false, false),
-    part_of(strip, false, true),
-    part_of(strip, true, false),
-    part_of(strip, true, true),
-  ]
-
+  parts = parts_of(strip)
   prove every stencils: Stencils { total(parts, stencils) == pieces_in(stencils, strip) } by {
     parts_add_up(stencils, strip)
   }
@@ -77,6 +71,15 @@ fn total(parts: [Part; 4], stencils: Stencils) -> Int {
     + parts[1].count(stencils)
     + parts[2].count(stencils)
     + parts[3].count(stencils)
+}
+
+fn parts_of(strip: Strip) -> [Part; 4] {
+  [
+    part_of(strip, false, false),
+    part_of(strip, false, true),
+    part_of(strip, true, false),
+    part_of(strip, true, true),
+  ]
 }
 
 fn part_of(strip: Strip, large_down: Bool, middle_down: Bool) -> Part {

@@ -8,9 +8,9 @@ test "the rows of Pascal's triangle have the known numbers of entries that 3 doe
 }
 
 test "A13 splits into the parts that were worked out by hand" {
-  // They are 1 × 1 × 1, 1 × 1 × 3, 1 × 1 × 3 and 1 × 1 × 1.
+  // They are 1 × 1 × 1, 1 × 1 × 4, 1 × 1 × 4 and 1 × 1 × 1.
   crossing = Crossing(Strip { corner: :top, row: 12 })
-  expect crossing.parts.map(it => it.count(uneven)) == [1, 3, 3, 1]
+  expect crossing.parts.map(it => it.count(uneven)) == [1, 4, 4, 1]
   expect crossing.parts[1] == Part { large: [1, 3], middle: [11], small: [22, 23, 24, 25, 26] }
 }
 

@@ -12,4 +12,4 @@ pub fn stencils_from(picture: Str) -> Stencils {
 pub const pascal = stencils_from("##.##.#.# ##.##.#.# ##.##.#.#")
 
 // These have no symmetry and keep cells that point down, so they show up a swap or a wrong turn.
-pub const uneven = stencils_from("###.###.# #.##.#### ###.#.##.")
+pub const uneven = stencils_from("###.###.# #.##.#### ###.####.")

@@ -34,6 +34,7 @@ pub spec fn is_piece(stencils: Stencils, strip: Strip, tile: Tile) -> Bool {
 
 // What a count means: of all 729 tiles, how many lie in the strip and remain.
 pub spec fn pieces_in(stencils: Stencils, strip: Strip) -> Int {
+  opaque
   positions.sum(
     large => positions.sum(middle => positions.count(small => is_piece(stencils, strip, Tile {
       large,

@@ -2,7 +2,7 @@ import ./grid { tiles }
 import ./samples { pascal, stencils_from, uneven }
 
 expect tiles.count(tile => remains(pascal, tile)) == 6 * 6 * 6
-expect tiles.count(tile => remains(uneven, tile)) == 7 * 7 * 6
+expect tiles.count(tile => remains(uneven, tile)) == 7 * 7 * 7
 
 test "one cell in each stencil leaves one tile" {
   single = stencils_from(".#....... .....#... ........#")

@@ -125,11 +125,7 @@ proof fn part_is_product(stencils: Stencils, strip: Strip, large_down: Bool, mid
 }
 
 proof fn parts_add_up(stencils: Stencils, strip: Strip) {
-  claim pieces_in(stencils, strip)
-    == part_of(strip, false, false).count(stencils)
-      + part_of(strip, false, true).count(stencils)
-      + part_of(strip, true, false).count(stencils)
-      + part_of(strip, true, true).count(stencils)
+  claim total(parts_of(strip), stencils) == pieces_in(stencils, strip)
 
   factor_large(stencils, strip, positions)
   part_is_product(stencils, strip, false, false)
