@@ -1,4 +1,7 @@
-// Stencils for the other tests to share.
+// Stencils and clues for the other tests to share.
+import ./counting { Crossing }
+import ./grid { Row, Strip }
+import ./search { Clue }
 import ./stencils { Stencils }
 
 // Reads three stencils, in which # is a cell that's kept and . is one that's cut.
@@ -13,3 +16,7 @@ pub const pascal = stencils_from("##.##.#.# ##.##.#.# ##.##.#.#")
 
 // These have no symmetry and keep cells that point down, so they show up a swap or a wrong turn.
 pub const uneven = stencils_from("###.###.# #.##.#### ###.####.")
+
+pub fn top_row(row: Row, count: Int) -> Clue {
+  Clue { crossing: Crossing(Strip { corner: :top, row }), count }
+}

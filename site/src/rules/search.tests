@@ -1,10 +1,7 @@
-import ./grid { Row, tiles }
+import ./grid { tiles }
 import ./marks { blank, marks_of }
+import ./samples { top_row }
 import ./stencils { remains }
-
-fn top_row(row: Row, count: Int) -> Clue {
-  Clue { crossing: Crossing(Strip { corner: :top, row }), count }
-}
 
 test "a count that's in reach can still be impossible" {
   // A5 has up to three middle triangles, which all hold the same number of pieces, up to three.
