@@ -1,0 +1,45 @@
+// The pattern book: a fixed run of puzzles, from easy to hard, that's the same for everyone.
+import ./deduction { Effort }
+import ./generator { generate }
+import ./puzzle { Puzzle }
+import ./stencils { Scale }
+
+pub table Level | label: Str | size: Int | blurb: Str {
+  warmup        | "Warm-up"  | 3         | "Two stencils are given. Find the third."
+  gentle        | "Gentle"   | 12        | "There’s always a strip that hangs on just a few cells."
+  tricky        | "Tricky"   | 12        | "Fewer footholds. Ask which numbers can multiply to a count."
+  fiendish      | "Fiendish" | 12        | "Somewhere you’ll have to weigh two strips together."
+}
+
+pub data Entry { level: Level, number: Int }
+
+pub const entries: List<Entry> =
+  Level.all.flat_map(level => List.filled_by(level.size, at => Entry { level, number: at + 1 }))
+
+pub fn Entry.named(name: Str) -> Entry? { entries.first_where(entry => entry.name() == name) }
+
+// This is how an entry is known in links and in saved progress.
+pub fn Entry.name(self) -> Text { "{@level.name}-{@number}" }
+
+pub fn Entry.title(self) -> Text { "{@level.label} {@number}" }
+
+pub fn Entry.next(self) -> Entry? {
+  at = try entries.find(self)
+  entries.get(at + 1)
+}
+
+pub fn Entry.puzzle(self) -> Puzzle {
+  seed = 1000 * Int(@level) + @number
+  match @level {
+    :warmup | :gentle => generate(seed, generator.gentle)
+    :tricky => generate(seed, generator.tricky, beyond: generator.gentle)
+    :fiendish => generate(seed, generator.fiendish, beyond: any_one_strip)
+  }
+}
+
+const any_one_strip = Effort { open_cells: 27 }
+
+// A warm-up leaves only one stencil to find, and each leaves a different one.
+pub fn Entry.given(self) -> List<Scale> {
+  Scale.all.filter(scale => @level == :warmup and Int(scale) != @number - 1)
+}
