@@ -1,6 +1,7 @@
 // What the player has decided about each cell, and what that says about the lace.
 import json { Json }
-import ./stencils { Cell, Stencils }
+import ./grid { Tile }
+import ./stencils { Cell, Stencils, cell_at, remains }
 
 pub type Mark = open | kept | cut
 pub Mark is Json
@@ -44,3 +45,29 @@ pub fn Bounds.new(marks: Marks) -> Bounds {
 }
 
 pub fn Bounds.is_open(self, cell: Cell) -> Bool { @least[cell] != @most[cell] }
+
+// How a tile stands. One that no stencil cuts gets firmer with each stencil that keeps it.
+pub type Thread = gone | faint | likely | nearly | sure
+
+pub fn thread_of(marks: Marks, tile: Tile) -> Thread {
+  claim every stencils: Stencils {
+    if agrees(marks, stencils) {
+      result != if remains(stencils, tile) { :gone } else { :sure }
+    }
+  }
+
+  claim marks.has(:open) or result is :gone | :sure
+
+  own = [
+    marks[cell_at(:large, tile.large)],
+    marks[cell_at(:middle, tile.middle)],
+    marks[cell_at(:small, tile.small)],
+  ]
+  if own.has(:cut) { return :gone }
+  match own.count(mark => mark == :kept) {
+    0 => :faint
+    1 => :likely
+    2 => :nearly
+    else => :sure
+  }
+}

@@ -1,0 +1,46 @@
+// The large picture: 729 tiles, drawn as the marks leave them.
+import ../rules/grid { Corner, Tile, tiles }
+import ../rules/marks { Marks, thread_of }
+import ./shapes { lace_center, line_across, outline, tile_shape }
+
+const tile_points: List<Text> = tiles.map(tile => tile_shape(tile).points(0.86))
+
+// The children are drawn over the lace, in its coordinates.
+pub view Lace(marks: Marks, children: view()) {
+  live sure = tiles.count(tile => thread_of(marks, tile) == :sure)
+
+  <svg
+    class="lace"
+    viewBox="-346 -62 680 612"
+    role="img"
+    aria-label="The lace, with {@sure.with_noun("piece", "pieces")} sure to remain"
+  >
+    <Guides/>
+    for at, tile in tiles key at {
+      <polygon
+        class="tile {thread_of(marks, tile).name}"
+        points={tile_points[at]}
+        style.--ripple="{ripple_delay(tile)}ms"
+      />
+    }
+    children()
+  </svg>
+}
+
+// A change spreads outward from the center, so that the eye can follow its echoes.
+fn ripple_delay(tile: Tile) -> Int {
+  tile_shape(tile).center.distance(lace_center).to_int_clamped(0, 1000)
+}
+
+// The lines along which the large and middle stencils cut.
+view Guides() {
+  for corner in Corner.all {
+    for third in 1..=9 {
+      <polyline
+        class="guide"
+        class.major={third % 3 == 0}
+        points={outline(line_across(corner, F64(3 * third)))}
+      />
+    }
+  }
+}

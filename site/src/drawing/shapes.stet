@@ -1,0 +1,90 @@
+// The geometry of the drawings. Every triangle is drawn with its top corner at (0, 0).
+import ../rules/grid { Corner, Position, Strip, Tile, band, points_down }
+
+// The side of a tile in the lace, and of a cell in a stencil.
+pub const side = 20.0
+
+const row_height = side * F64(3).sqrt() / 2.0
+const third_of_a_turn = 2.0943951023931953
+
+pub data Point { x: F64, y: F64 }
+
+pub const lace_center = Point { x: 0.0, y: 18.0 * row_height }
+
+pub fn Point.distance(self, other: Point) -> F64 {
+  (across, down) = (@x - other.x, @y - other.y)
+  (across * across + down * down).sqrt()
+}
+
+// Adding zero turns -0.0 into 0.0.
+fn tenths(length: F64) -> Text { ((length * 10.0).round() / 10.0 + 0.0).to_fixed(1) }
+
+// Writes corners as a polygon's `points`.
+pub fn outline(corners: [Point]) -> Text {
+  corners.map(corner => "{tenths(corner.x)},{tenths(corner.y)}").join(" ")
+}
+
+pub data Triangle { center: Point, is_down: Bool }
+
+fn triangle_at(from_top: Int, from_left: Int, from_right: Int, is_down: Bool) -> Triangle {
+  depth = if is_down { 1.0 / 3.0 } else { 2.0 / 3.0 }
+  x = F64(from_left - from_right) * side / 2.0
+  Triangle { center: Point { x, y: (F64(from_top) + depth) * row_height }, is_down }
+}
+
+pub fn tile_shape(tile: Tile) -> Triangle {
+  triangle_at(tile.row(:top), tile.row(:left), tile.row(:right), tile.points_down())
+}
+
+pub fn cell_shape(at: Position) -> Triangle {
+  triangle_at(band(:top, at), band(:left, at), band(:right, at), points_down(at))
+}
+
+// A `size` below 1 leaves a gap between neighbors.
+pub fn Triangle.points(self, size: F64) -> Text {
+  Point { x, y } = copy @center
+  half = size * side / 2.0
+  third = size * row_height / if @is_down { -3.0 } else { 3.0 }
+  outline([
+    Point { x, y: y - 2.0 * third },
+    Point { x: x + half, y: y + third },
+    Point { x: x - half, y: y + third },
+  ])
+}
+
+// Carries a point round the lace, from the top corner's family of strips to another corner's.
+fn rotated(corner: Corner, x: F64, y: F64) -> Point {
+  angle = F64(Int(corner)) * third_of_a_turn
+  down = y - lace_center.y
+  Point {
+    x: x * angle.cos() - down * angle.sin(),
+    y: lace_center.y + x * angle.sin() + down * angle.cos(),
+  }
+}
+
+// The ends of a line across the lace, `depth` rows from a corner.
+pub fn line_across(corner: Corner, depth: F64) -> [Point; 2] {
+  (x, y) = (depth * side / 2.0, depth * row_height)
+  [rotated(corner, -x, y), rotated(corner, x, y)]
+}
+
+pub fn strip_corners(strip: Strip) -> [Point; 4] {
+  near = line_across(strip.corner, F64(strip.row))
+  far = line_across(strip.corner, F64(strip.row) + 1.0)
+  [near[0], near[1], far[1], far[0]]
+}
+
+pub const pin_radius = 15.0
+
+// A count is written on the head of a pin, whose thread runs along the middle of its strip.
+pub data Pin { head: Point, entry: Point, exit: Point }
+
+pub fn pin_for(strip: Strip, pinned: [Strip]) -> Pin {
+  // A head is wider than a strip, so of two that are side by side, one stands further out.
+  is_crowded =
+    pinned.any(other => other.corner == strip.corner and (other.row - strip.row).abs() == 1)
+  length = if is_crowded and strip.row % 2 == 1 { 68.0 } else { 30.0 }
+  depth = F64(strip.row) + 0.5
+  [entry, exit] = line_across(strip.corner, depth)
+  Pin { head: rotated(strip.corner, -depth * side / 2.0 - length, depth * row_height), entry, exit }
+}
