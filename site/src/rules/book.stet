@@ -1,8 +1,8 @@
 // The pattern book: a fixed run of puzzles, from easy to hard, that's the same for everyone.
 import ./deduction { Effort }
-import ./generator { generate }
+import ./generator { generate, puzzle_for }
 import ./puzzle { Puzzle }
-import ./stencils { Scale }
+import ./stencils { Scale, stencils_from }
 
 pub table Level | label: Str | size: Int | blurb: Str {
   warmup        | "Warm-up"  | 3         | "Two stencils are given. Find the third."
@@ -31,11 +31,19 @@ pub fn Entry.next(self) -> Entry? {
 pub fn Entry.puzzle(self) -> Puzzle {
   seed = 1000 * Int(@level) + @number
   match @level {
-    :warmup | :gentle => generate(seed, generator.gentle)
+    :warmup => puzzle_for(warmups[@number - 1]) else panic("no warm-up has a twin")
+    :gentle => generate(seed, generator.gentle)
     :tricky => generate(seed, generator.tricky, beyond: generator.gentle)
     :fiendish => generate(seed, generator.fiendish, beyond: any_one_strip)
   }
 }
+
+// These are the first laces that a player sees, so they were chosen for their looks.
+const warmups = [
+  stencils_from("#####.#.# ##.##.#.# ######.##"),
+  stencils_from("##.##.#.# ######.## .###.###."),
+  stencils_from("######### ##.##.#.# #.#.#####"),
+]
 
 const any_one_strip = Effort { open_cells: 27 }
 

@@ -1,8 +1,8 @@
 // Makes puzzles. Nothing here has to be trusted, since `Puzzle.of` checks whatever it proposes.
 import random { Rng }
 import ./deduction { Effort, clues_needed }
-import ./grid { Strip, positions, strips }
-import ./puzzle { Puzzle }
+import ./grid { Position, Strip, positions, strips }
+import ./puzzle { Puzzle, find_rival }
 import ./search { Clue }
 import ./stencils { Scale, Stencils, cell_at }
 
@@ -10,14 +10,22 @@ pub const gentle = Effort { open_cells: 5 }
 pub const tricky = Effort { open_cells: 8 }
 pub const fiendish = Effort { open_cells: 9, may_pair: true }
 
-// Stencils that keep about two thirds of their cells make the best lace.
-const kept_counts = [5, 6, 6, 6, 7, 7, 7]
+const mirror_images: [Position; 9] = [0, 3, 2, 1, 8, 7, 6, 5, 4]
+
+// A few holes make the best lace, and some symmetry helps, though the player can't count on it.
+fn random_holes(edit rng: Rng) -> List<Position> {
+  is_symmetric = rng.below(2) == 0
+  loop {
+    count = 2 + rng.below(2)
+    holes = rng.sample(positions, count)
+    if not is_symmetric or holes.all(hole => holes.has(mirror_images[hole])) { return holes }
+  }
+}
 
 pub fn random_stencils(edit rng: Rng) -> Stencils {
-  var stencils = [false; 27]
+  var stencils = [true; 27]
   for scale in Scale.all {
-    kept = kept_counts[rng.below(kept_counts.size)]
-    for position in rng.sample(positions, kept) { stencils[cell_at(scale, position)] = true }
+    for hole in random_holes(edit rng) { stencils[cell_at(scale, hole)] = false }
   }
 
   stencils
@@ -37,6 +45,19 @@ pub fn generate(seed: Int, effort: Effort, beyond: Effort? = none) -> Puzzle {
 
     if Puzzle.of(solution, in_order(clues)) is some(puzzle) { return puzzle }
   }
+}
+
+// Chooses counts for stencils that someone designed. It's none if one of the stencils is empty, or
+// if they have a twin, which has the same count on all 81 strips.
+pub fn puzzle_for(solution: Stencils) -> Puzzle? {
+  var rng = random.new(0)
+  all = shuffled_clues(solution, edit rng)
+  var clues = clues_needed(solution, all, gentle) else clues_needed(solution, all, fiendish) else []
+  while find_rival(solution, clues) is some(rival) {
+    clues.push(try all.first_where(clue => clue.crossing.count(rival) != clue.count))
+  }
+
+  Puzzle.of(solution, in_order(clues))
 }
 
 fn shuffled_clues(solution: Stencils, edit rng: Rng) -> List<Clue> {

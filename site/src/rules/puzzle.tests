@@ -1,5 +1,6 @@
 import ./grid { strips }
-import ./samples { pascal, stencils_from, uneven }
+import ./samples { pascal, uneven }
+import ./stencils { stencils_from }
 
 test "all 81 counts make a puzzle of most stencils" {
   expect Puzzle.of(pascal, strips) is not none

@@ -2,14 +2,7 @@
 import ./counting { Crossing }
 import ./grid { Row, Strip }
 import ./search { Clue }
-import ./stencils { Stencils }
-
-// Reads three stencils, in which # is a cell that's kept and . is one that's cut.
-pub fn stencils_from(picture: Str) -> Stencils {
-  var stencils = [false; 27]
-  for cell, symbol in picture.replace(" ", "").bytes { stencils[cell] = symbol == '#' }
-  stencils
-}
+import ./stencils { stencils_from }
 
 // Pascal's triangle modulo 3, which drops every triangle that points down.
 pub const pascal = stencils_from("##.##.#.# ##.##.#.# ##.##.#.#")

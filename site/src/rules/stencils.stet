@@ -53,3 +53,10 @@ pub fn is_empty(stencils: Stencils, scale: Scale) -> Bool {
 pub spec fn is_within(fewer: Stencils, more: Stencils) -> Bool {
   every cell in 0..27 { more[cell] or not fewer[cell] }
 }
+
+// Reads three stencils, in which # is a cell that's kept and . is one that's cut.
+pub fn stencils_from(picture: Str) -> Stencils {
+  var stencils = [false; 27]
+  for cell, symbol in picture.replace(" ", "").bytes { stencils[cell] = symbol == '#' }
+  stencils
+}

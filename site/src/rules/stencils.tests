@@ -1,5 +1,5 @@
 import ./grid { tiles }
-import ./samples { pascal, stencils_from, uneven }
+import ./samples { pascal, uneven }
 
 expect tiles.count(tile => remains(pascal, tile)) == 6 * 6 * 6
 expect tiles.count(tile => remains(uneven, tile)) == 7 * 7 * 7
