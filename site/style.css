@@ -12,6 +12,7 @@
   --large: #ff8f7a;
   --middle: #f7c95c;
   --small: #5fd6cf;
+  --focus: #4da3ff;
   --met: #9be3a0;
   --wrong: #ff6584;
   --radius: 10px;

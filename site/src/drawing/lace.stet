@@ -12,7 +12,7 @@ pub view Lace(marks: Marks, children: view()) {
   <svg
     class="lace"
     viewBox="-346 -62 680 612"
-    role="img"
+    role="group"
     aria-label="The lace, with {@sure.with_noun("piece", "pieces")} sure to remain"
   >
     <Guides/>

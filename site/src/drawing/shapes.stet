@@ -76,8 +76,8 @@ pub fn strip_corners(strip: Strip) -> [Point; 4] {
 
 pub const pin_radius = 15.0
 
-// A count is written on the head of a pin, whose thread runs along the middle of its strip.
-pub data Pin { head: Point, entry: Point, exit: Point }
+// A count is written on the head of a pin, which points along the middle of its strip.
+pub data Pin { head: Point, entry: Point }
 
 pub fn pin_for(strip: Strip, pinned: [Strip]) -> Pin {
   // A head is wider than a strip, so of two that are side by side, one stands further out.
@@ -85,6 +85,6 @@ pub fn pin_for(strip: Strip, pinned: [Strip]) -> Pin {
     pinned.any(other => other.corner == strip.corner and (other.row - strip.row).abs() == 1)
   length = if is_crowded and strip.row % 2 == 1 { 68.0 } else { 30.0 }
   depth = F64(strip.row) + 0.5
-  [entry, exit] = line_across(strip.corner, depth)
-  Pin { head: rotated(strip.corner, -depth * side / 2.0 - length, depth * row_height), entry, exit }
+  entry = line_across(strip.corner, depth)[0]
+  Pin { head: rotated(strip.corner, -depth * side / 2.0 - length, depth * row_height), entry }
 }

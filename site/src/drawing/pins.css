@@ -1,0 +1,38 @@
+.pin {
+  --edge: var(--thread);
+  --head: var(--thread);
+  --figure: var(--pillow);
+  cursor: pointer;
+  outline: none;
+}
+
+.pin.met { --edge: #5f9a73; --head: #17302f; --figure: var(--met) }
+.pin.over, .pin.under { --edge: var(--wrong); --head: var(--wrong) }
+
+circle { fill: var(--head); stroke: var(--edge); stroke-width: 1.5; paint-order: stroke }
+.shaft { stroke: var(--edge); stroke-width: 1.5; stroke-linecap: round }
+
+text {
+  fill: var(--figure);
+  font-size: 17px;
+  font-weight: 700;
+  text-anchor: middle;
+  dominant-baseline: central;
+}
+
+.ribbon {
+  fill: var(--focus);
+  fill-opacity: 0.2;
+  stroke: var(--focus);
+  stroke-width: 2.4;
+  stroke-linejoin: round;
+  opacity: 0;
+  pointer-events: none;
+  transition: opacity 0.15s;
+}
+
+.pin:is(:hover, :focus-visible) + .ribbon { opacity: 0.65 }
+.pin.lit + .ribbon { opacity: 1 }
+.pin.lit circle { stroke: var(--focus); stroke-width: 7 }
+.pin:focus-visible circle { stroke: var(--middle); stroke-width: 8 }
+.pin.lit .shaft { stroke: var(--focus); stroke-width: 2.4 }
