@@ -4,6 +4,7 @@
 
 /* The page is ivory thread on an indigo lace pillow, and each stencil has a color of its own. */
 :root {
+  color-scheme: dark;
   --thread: #fbf3e0;
   --gauze: #9aa0f0;
   --pillow: #12122b;
@@ -15,6 +16,12 @@
   --focus: #4da3ff;
   --met: #9be3a0;
   --wrong: #ff6584;
+  --background: var(--pillow);
+  --card: var(--panel);
+  --popover: var(--panel);
+  --border: var(--seam);
+  --foreground: var(--thread);
+  --font-size: 15px;
   --radius: 10px;
   --font-heading: "Iowan Old Style", "Palatino Linotype", Palatino, Georgia, serif;
 }
@@ -24,4 +31,57 @@ body {
   background: radial-gradient(ellipse 60rem 45rem at 32% 26rem, #22224e, transparent) var(--pillow);
 }
 
-h1, h2 { font-weight: 500 }
+h1, h2, h3 { margin: 0; font-family: var(--font-heading); font-weight: 500 }
+
+.scale-large { --tint: var(--large) }
+.scale-middle { --tint: var(--middle) }
+.scale-small { --tint: var(--small) }
+
+.masthead, main {
+  max-width: 92rem;
+  margin-inline: auto;
+  padding-inline: clamp(0.75rem, 2.5vw, 2rem);
+}
+
+.masthead {
+  display: flex;
+  flex-wrap: wrap;
+  align-items: center;
+  justify-content: space-between;
+  gap: 0.25rem 1rem;
+  padding-block: 0.75rem;
+}
+
+.masthead h1 { display: flex; align-items: center; gap: 0.6rem; font-size: 1.45rem }
+.masthead img { width: 1.3em }
+
+/* Playing and designing share this layout, with the lace on one side and the tools on the other. */
+.bench {
+  display: grid;
+  grid-template-columns: minmax(0, 1fr) clamp(24rem, 37vw, 32rem);
+  gap: 1.5rem;
+  align-items: start;
+  padding-bottom: 1rem;
+  outline: none;
+}
+
+.picture {
+  position: sticky;
+  top: 1rem;
+  width: min(100%, max(24rem, (100dvh - 5.5rem) * 1.11));
+  margin-inline: auto;
+}
+
+.tools { display: grid; grid-template-columns: minmax(0, 1fr); gap: 0.9rem; padding-top: 0.5rem }
+
+.toolbar { display: flex; align-items: center; gap: 0.25rem }
+.toolbar h2 { flex: 1; font-size: 1.6rem }
+
+@media (max-width: 52rem) {
+  .masthead h1 { font-size: 1.1rem }
+  .bench { grid-template-columns: minmax(0, 36rem); justify-content: center; gap: 0.6rem }
+  .picture { position: static; width: 100% }
+  .tools { display: contents }
+  .toolbar { order: -1 }
+  .toolbar h2 { font-size: 1.3rem }
+}

@@ -1,16 +1,12 @@
-import ./drawing/lace { Lace }
-import ./drawing/pins { Pins }
+import widgets/tooltips
+import ./play/play { Play }
 import ./rules/book { entries }
-import ./rules/marks { blank }
+import ./rules/challenge { Challenge }
 
 view Page() {
-  live puzzle = entries[0].puzzle()
-  var chosen = @puzzle.clues[0].strip()
-
-  <main class="dark flow narrow">
-    <h1>"Triangles Within Triangles"</h1>
-    <Lace marks={blank}>
-      <Pins clues={@puzzle.clues} marks={blank} lit={[@chosen]} on.choose={@chosen = value}/>
-    </Lace>
-  </main>
+  <header class="masthead">
+    <h1><img src="icon.svg" alt=""/>"Triangles Within Triangles"</h1>
+  </header>
+  <Play challenge={Challenge(entries[0])}/>
+  <tooltips.Tooltips/>
 }

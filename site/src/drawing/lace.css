@@ -28,6 +28,14 @@
 .tile.likely { fill: var(--gauze); fill-opacity: 0.34 }
 .tile.nearly { fill: var(--gauze); fill-opacity: 0.52 }
 
+.echo {
+  fill: var(--tint);
+  fill-opacity: 0.28;
+  stroke: var(--tint);
+  stroke-width: 1.3;
+  stroke-linejoin: round;
+}
+
 @media (prefers-reduced-motion: no-preference) {
   .tile {
     transition: fill 0.25s, fill-opacity 0.25s, scale 0.25s;

@@ -1,12 +1,14 @@
 // The large picture: 729 tiles, drawn as the marks leave them.
 import ../rules/grid { Corner, Tile, tiles }
 import ../rules/marks { Marks, thread_of }
-import ./shapes { lace_center, line_across, outline, tile_shape }
+import ../rules/stencils { Cell, is_echo, scale_of }
+import ./shapes { lace_center, line_across, outline, path_of, tile_points, tile_shape }
 
-const tile_points: List<Text> = tiles.map(tile => tile_shape(tile).points(0.86))
+const all_points: List<Text> = tiles.map(tile => tile_points(tile))
 
-// The children are drawn over the lace, in its coordinates.
-pub view Lace(marks: Marks, children: view()) {
+// The tiles that the cell `echo` decides are picked out. The children are drawn over the lace, in
+// its coordinates.
+pub view Lace(marks: Marks, echo: Cell? = none, children: view()) {
   live sure = tiles.count(tile => thread_of(marks, tile) == :sure)
 
   <svg
@@ -19,8 +21,14 @@ pub view Lace(marks: Marks, children: view()) {
     for at, tile in tiles key at {
       <polygon
         class="tile {thread_of(marks, tile).name}"
-        points={tile_points[at]}
+        points={all_points[at]}
         style.--ripple="{ripple_delay(tile)}ms"
+      />
+    }
+    if echo is some(cell) {
+      <path
+        class="echo scale-{scale_of(cell).name}"
+        d={path_of(tiles.filter(tile => is_echo(cell, tile)))}
       />
     }
     children()

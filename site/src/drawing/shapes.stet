@@ -52,6 +52,11 @@ pub fn Triangle.points(self, size: F64) -> Text {
   ])
 }
 
+pub fn tile_points(tile: Tile) -> Text { tile_shape(tile).points(0.86) }
+
+// Many tiles, as one path.
+pub fn path_of(tiles: [Tile]) -> Text { tiles.map(tile => "M{tile_points(tile)}z").join("") }
+
 // Carries a point round the lace, from the top corner's family of strips to another corner's.
 fn rotated(corner: Corner, x: F64, y: F64) -> Point {
   angle = F64(Int(corner)) * third_of_a_turn

@@ -70,3 +70,15 @@ pub proof fn tiles_fit_together(a: Tile, b: Tile) {
     or a.row(:right) != b.row(:right)
     or a.row(:left) != b.row(:left)
 }
+
+pub table position_name(position: Position) -> Str {
+  0    => "top corner"
+  1    => "left edge"
+  2    => "upper center"
+  3    => "right edge"
+  4    => "left corner"
+  5    => "lower left"
+  6    => "bottom edge"
+  7    => "lower right"
+  else => "right corner"
+}

@@ -60,3 +60,10 @@ pub fn stencils_from(picture: Str) -> Stencils {
   for cell, symbol in picture.replace(" ", "").bytes { stencils[cell] = symbol == '#' }
   stencils
 }
+
+// Whether this is one of the 81 tiles that a cell decides.
+pub fn is_echo(cell: Cell, tile: Tile) -> Bool {
+  cell == cell_at(:large, tile.large)
+    or cell == cell_at(:middle, tile.middle)
+    or cell == cell_at(:small, tile.small)
+}

@@ -1,0 +1,86 @@
+// The screen on which a puzzle is solved.
+import icons { Icon }
+import widgets/shortcuts
+import ../drawing/lace { Lace }
+import ../drawing/pins { Pins }
+import ../drawing/stencil_editor { StencilEditor }
+import ../rules/challenge { Challenge }
+import ../rules/stencils { Cell }
+import ./session { sitting }
+
+pub type Command = undo | redo
+
+pub live commands = [
+  shortcuts.Command { id: Command.undo, label: "Undo", keys: "mod+z" },
+  shortcuts.Command { id: Command.redo, label: "Redo", keys: "mod+shift+z" },
+]
+
+pub view Play(challenge: Challenge) {
+  live game = sitting(challenge)
+  var pointed: Cell? = none
+  var listener = shortcuts.Listener()
+
+  fn run(command: Command) {
+    match command {
+      :undo => @game.step_back()
+      :redo => @game.step_forward()
+    }
+  }
+
+  <main class="bench" on.keydown={if @listener.press(event, @commands) is some(id) { run(id) }}>
+    <div class="picture">
+      <Lace marks={@game.marks} echo={@pointed}>
+        <Pins
+          clues={challenge.puzzle.clues}
+          marks={@game.marks}
+          lit={[@game.chosen].filter_map(it => it)}
+          on.choose={@game.choose(value)}
+        />
+      </Lace>
+    </div>
+    <div class="tools">
+      <Toolbar title={challenge.title} game={@game}/>
+      <StencilEditor
+        marks={@game.marks}
+        cycle={[:open, :kept, :cut]}
+        locked={challenge.given}
+        on.move={@game.mark(value.cell, value.mark)}
+        on.point={@pointed = value}
+      />
+      if @game.is_solved { <p role="status">"Solved"</p> }
+    </div>
+  </main>
+}
+
+view Toolbar(title: Str, game: sitting) {
+  <div class="toolbar">
+    <h2>{title}</h2>
+    <button
+      class="ghost icon"
+      aria-label="Undo"
+      data-tip="Undo"
+      disabled={not game.can_undo}
+      on.click={game.step_back()}
+    >
+      <Icon name={icons.undo_2}/>
+    </button>
+    <button
+      class="ghost icon"
+      aria-label="Redo"
+      data-tip="Redo"
+      disabled={not game.can_redo}
+      on.click={game.step_forward()}
+    >
+      <Icon name={icons.redo_2}/>
+    </button>
+    <button
+      class="ghost icon"
+      aria-label="Start over"
+      data-tip="Start over"
+      disabled={game.is_untouched}
+      on.click={game.start_over()}
+    >
+      <Icon name={icons.eraser}/>
+    </button>
+  </div>
+}

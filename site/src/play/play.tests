@@ -1,0 +1,82 @@
+import test_tabs { css, open_tab }
+import ../steps { cell, enter, stencil }
+
+with test_tabs
+
+test "the first puzzle shows its counts, and gives two stencils" {
+  tab = open_tab("/")
+  expect tab.texts(css(".pin")) == ["1", "3", "1", "2", "20", "46", "2", "3", "18"]
+  expect [0, 9, 18].map(first => stencil(tab, first: first))
+    == ["?????????", "##.##.#.#", "######.##"]
+  expect tab.count(css(".tile")) == 729
+  expect tab.count(css(".tile.nearly")) == 9 * 6 * 8
+}
+
+test "a click keeps a cell, another cuts it and a third clears it, and the lace follows" {
+  tab = open_tab("/")
+  tab.click(cell(0))
+  expect tab.count(css(".tile.sure")) == 6 * 8
+  expect tab.texts(css(".pin.met")) == ["1", "3"]
+  tab.click(cell(0))
+  expect tab.count(css(".tile.gone")) == 729 - 8 * 6 * 8
+  expect tab.texts(css(".pin.under")) == ["1", "3", "46"]
+  tab.click(cell(0))
+  expect stencil(tab) == "?????????"
+  expect tab.count(css(".pin.pending")) == 9
+}
+
+test "a given stencil can't be changed" {
+  tab = open_tab("/")
+  tab.press_in(cell(9), "x")
+  expect stencil(tab, first: 9) == "##.##.#.#"
+  expect tab.is_disabled("Undo")
+}
+
+test "pointing at a cell picks out its 81 echoes" {
+  tab = open_tab("/")
+  tab.hover(cell(4))
+  expect (tab.attribute(css(".echo.scale-large"), "d") else "").bytes.count(it => it == 'M') == 81
+  tab.hover(css("h2"))
+  expect tab.count(css(".echo")) == 0
+}
+
+test "the keyboard moves round a stencil and marks it" {
+  tab = open_tab("/")
+  tab.focus(cell(0))
+  for key in [
+    "k", "down", "x", "down", "enter", "right", "space", "space", "up", "k", "backspace",
+  ] {
+    tab.press(key)
+  }
+
+  expect stencil(tab) == "#?.???#.?"
+  expect tab.is_focused(cell(3))
+}
+
+test "marks and starting over can be undone and redone" {
+  tab = open_tab("/")
+  enter(tab, "#.")
+  tab.click("Start over")
+  expect stencil(tab) == "?????????"
+  tab.click("Undo")
+  expect stencil(tab) == "#.???????"
+  tab.press("ctrl+z")
+  expect stencil(tab) == "##???????"
+  tab.click("Redo")
+  expect stencil(tab) == "#.???????"
+  tab.click(cell(8))
+  expect tab.is_disabled("Redo")
+}
+
+test "only the right stencils solve the puzzle, and then a stray click doesn't spoil it" {
+  tab = open_tab("/")
+  enter(tab, "#####.###")
+  expect not tab.is_visible("Solved")
+
+  // B15 and C19 both run through the lower right cell, which should be cut.
+  expect tab.texts(css(".pin.over")) == ["20", "18"]
+  tab.click(cell(7))
+  expect tab.is_visible("Solved")
+  tab.click(cell(7))
+  expect tab.count(css(".pin.met")) == 9
+}

@@ -1,0 +1,50 @@
+// The state of one sitting at one puzzle, and all that the player can do to it.
+import extra/undo
+import ../rules/challenge { Challenge }
+import ../rules/grid { Strip }
+import ../rules/marks { Mark, Marks }
+import ../rules/stencils { Cell }
+import ../rules/tally
+
+pub helper sitting(challenge: Challenge) {
+  pub var marks = challenge.first_marks()
+  pub var chosen: Strip? = none
+  var history = undo.History<Marks>.new()
+
+  pub live is_solved = tally.is_solved(challenge.puzzle, @marks)
+  pub live is_untouched = @marks == challenge.first_marks()
+  pub live can_undo = @history.can_undo()
+  pub live can_redo = @history.can_redo()
+
+  fn set_marks(changed: Marks) { @marks = changed }
+
+  fn move_to(changed: Marks) {
+    if changed == @marks { return }
+    @history.record(@marks)
+    set_marks(changed)
+  }
+
+  pub fn mark(cell: Cell, with_mark: Mark) {
+    if challenge.is_given(cell) or @is_solved { return }
+    var changed = copy @marks
+    changed[cell] = with_mark
+    move_to(changed)
+  }
+
+  pub fn start_over() { move_to(challenge.first_marks()) }
+
+  pub fn step_back() {
+    var changed = copy @marks
+    if @history.undo(edit changed) { set_marks(changed) }
+  }
+
+  pub fn step_forward() {
+    var changed = copy @marks
+    if @history.redo(edit changed) { set_marks(changed) }
+  }
+
+  // Choosing a strip again puts it away.
+  pub fn choose(strip: Strip) {
+    @chosen = if @chosen == strip { none } else { strip }
+  }
+}

@@ -1,0 +1,36 @@
+// A puzzle as it's put to the player, with its name and any stencils that are given away.
+import ./book { Entry }
+import ./marks { Marks, agrees, blank, mark_for }
+import ./puzzle { Puzzle }
+import ./stencils { Cell, Scale, scale_of }
+
+pub data Challenge {
+  name: Text,
+  title: Text,
+  puzzle: Puzzle,
+  given: List<Scale> = [],
+  next: Entry? = none,
+}
+
+pub fn Challenge.new(entry: Entry) -> Challenge {
+  Challenge {
+    name: entry.name(),
+    title: entry.title(),
+    puzzle: entry.puzzle(),
+    given: entry.given(),
+    next: entry.next(),
+  }
+}
+
+pub fn Challenge.is_given(self, cell: Cell) -> Bool { @given.has(scale_of(cell)) }
+
+pub fn Challenge.first_marks(self) -> Marks {
+  claim agrees(result, @puzzle.solution)
+
+  var marks = blank
+  for cell in 0..27 {
+    if @is_given(cell) { marks[cell] = mark_for(@puzzle.solution[cell]) }
+  }
+
+  marks
+}

@@ -1,0 +1,24 @@
+// Steps that the page tests share.
+import test_tabs { BrowserTab, css }
+
+pub fn cell(number: Int) -> Text { css("#cell-{number}") }
+
+// Marks open cells, starting at `first`. In the picture, # is kept, . is cut and ? is left alone.
+pub fn enter(tab: BrowserTab, picture: Str, first: Int = 0) {
+  for at, symbol in picture.replace(" ", "").bytes {
+    if symbol != '?' { tab.click(cell(first + at)) }
+    if symbol == '.' { tab.click(cell(first + at)) }
+  }
+}
+
+// Reads a stencil back from the page, in the same notation.
+pub fn stencil(tab: BrowserTab, first: Int = 0) -> Text {
+  var picture = ""
+  for number in first..first + 9 {
+    is_kept = tab.count(css("#cell-{number}.kept")) == 1
+    is_cut = tab.count(css("#cell-{number}.cut")) == 1
+    picture.add(if is_kept { "#" } else if is_cut { "." } else { "?" })
+  }
+
+  picture
+}
