@@ -14,6 +14,7 @@
   --middle: #f7c95c;
   --small: #5fd6cf;
   --focus: #4da3ff;
+  --hint: #f0a8ff;
   --met: #9be3a0;
   --wrong: #ff6584;
   --background: var(--pillow);
@@ -68,7 +69,7 @@ h1, h2, h3 { margin: 0; font-family: var(--font-heading); font-weight: 500 }
 .picture {
   position: sticky;
   top: 1rem;
-  width: min(100%, max(24rem, (100dvh - 5.5rem) * 1.11));
+  width: min(100%, max(24rem, (100dvh - 5.5rem) * 1.07));
   margin-inline: auto;
 }
 
@@ -76,6 +77,20 @@ h1, h2, h3 { margin: 0; font-family: var(--font-heading); font-weight: 500 }
 
 .toolbar { display: flex; align-items: center; gap: 0.25rem }
 .toolbar h2 { flex: 1; font-size: 1.6rem }
+
+.panel {
+  display: grid;
+  grid-template-columns: minmax(0, 1fr);
+  gap: 0.6rem;
+  padding: 0.85rem 1rem;
+  border: 1px solid var(--seam);
+  border-radius: 14px;
+  background: var(--panel);
+}
+
+.panel h3 { font-size: 1.25rem }
+.panel p { margin: 0 }
+b { color: var(--tint, inherit) }
 
 @media (max-width: 52rem) {
   .masthead h1 { font-size: 1.1rem }

@@ -3,6 +3,8 @@ import test_tabs { BrowserTab, css }
 
 pub fn cell(number: Int) -> Text { css("#cell-{number}") }
 
+pub fn pin(strip: Str) -> Text { css("[data-strip={strip}] text") }
+
 // Marks open cells, starting at `first`. In the picture, # is kept, . is cut and ? is left alone.
 pub fn enter(tab: BrowserTab, picture: Str, first: Int = 0) {
   for at, symbol in picture.replace(" ", "").bytes {

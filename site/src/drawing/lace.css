@@ -28,7 +28,9 @@
 .tile.likely { fill: var(--gauze); fill-opacity: 0.34 }
 .tile.nearly { fill: var(--gauze); fill-opacity: 0.52 }
 
-.echo {
+.spotlight { --tint: var(--hint) }
+
+.echo, .spotlight {
   fill: var(--tint);
   fill-opacity: 0.28;
   stroke: var(--tint);

@@ -13,7 +13,7 @@ pub view Lace(marks: Marks, echo: Cell? = none, children: view()) {
 
   <svg
     class="lace"
-    viewBox="-346 -62 680 612"
+    viewBox="-340 -62 650 606"
     role="group"
     aria-label="The lace, with {@sure.with_noun("piece", "pieces")} sure to remain"
   >
@@ -34,6 +34,8 @@ pub view Lace(marks: Marks, echo: Cell? = none, children: view()) {
     children()
   </svg>
 }
+
+pub view Spotlight(lit: [Tile]) { <path class="spotlight" d={path_of(lit)}/> }
 
 // A change spreads outward from the center, so that the eye can follow its echoes.
 fn ripple_delay(tile: Tile) -> Int {

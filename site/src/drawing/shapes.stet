@@ -40,6 +40,9 @@ pub fn cell_shape(at: Position) -> Triangle {
   triangle_at(band(:top, at), band(:left, at), band(:right, at), points_down(at))
 }
 
+// The tile at an index of a strip that's laid out flat, from left to right.
+pub fn flat_shape(index: Int) -> Triangle { triangle_at(0, index + 1, 0, index % 2 == 1) }
+
 // A `size` below 1 leaves a gap between neighbors.
 pub fn Triangle.points(self, size: F64) -> Text {
   Point { x, y } = copy @center

@@ -47,3 +47,10 @@ test "no two pinheads overlap, however many strips are pinned" {
     }
   }
 }
+
+test "a strip's tiles are listed in order from its pin" {
+  for strip in strips {
+    distances = strip.tiles().map(tile => tile_shape(tile).center.distance(pin_for(strip, []).head))
+    for at in 1..distances.size { expect distances[at - 1] < distances[at] }
+  }
+}

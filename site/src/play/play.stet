@@ -1,29 +1,40 @@
 // The screen on which a puzzle is solved.
 import icons { Icon }
 import widgets/shortcuts
-import ../drawing/lace { Lace }
+import ../drawing/lace { Lace, Spotlight }
 import ../drawing/pins { Pins }
 import ../drawing/stencil_editor { StencilEditor }
 import ../rules/challenge { Challenge }
+import ../rules/counting { Part }
+import ../rules/marks { Bounds }
 import ../rules/stencils { Cell }
+import ./legend { Legend }
 import ./session { sitting }
+import ./strip_card { StripCard }
 
-pub type Command = undo | redo
+pub type Command = undo | redo | next_strip | previous_strip
 
 pub live commands = [
   shortcuts.Command { id: Command.undo, label: "Undo", keys: "mod+z" },
   shortcuts.Command { id: Command.redo, label: "Redo", keys: "mod+shift+z" },
+  shortcuts.Command { id: Command.next_strip, label: "Next strip", keys: "n" },
+  shortcuts.Command { id: Command.previous_strip, label: "Previous strip", keys: "p" },
 ]
 
 pub view Play(challenge: Challenge) {
   live game = sitting(challenge)
   var pointed: Cell? = none
+  var pointed_part: Part? = none
   var listener = shortcuts.Listener()
+
+  live deciding = @game.chosen_clue.map(clue => clue.open_cells(Bounds(@game.marks))) else []
 
   fn run(command: Command) {
     match command {
       :undo => @game.step_back()
       :redo => @game.step_forward()
+      :next_strip => @game.browse(1)
+      :previous_strip => @game.browse(-1)
     }
   }
 
@@ -36,6 +47,11 @@ pub view Play(challenge: Challenge) {
           lit={[@game.chosen].filter_map(it => it)}
           on.choose={@game.choose(value)}
         />
+        if @pointed_part is some(one)
+            and @game.chosen_clue is some(clue)
+            and clue.crossing.parts.has(one) {
+          <Spotlight lit={clue.strip().tiles().filter(tile => one.holds(tile))}/>
+        }
       </Lace>
     </div>
     <div class="tools">
@@ -44,10 +60,21 @@ pub view Play(challenge: Challenge) {
         marks={@game.marks}
         cycle={[:open, :kept, :cut]}
         locked={challenge.given}
+        lit={@deciding}
         on.move={@game.mark(value.cell, value.mark)}
         on.point={@pointed = value}
       />
       if @game.is_solved { <p role="status">"Solved"</p> }
+      if @game.chosen_clue is some(clue) {
+        <StripCard
+          clue={clue}
+          solution={challenge.puzzle.solution}
+          game={@game}
+          on.point={@pointed_part = value}
+        />
+      } else {
+        <Legend on.browse={@game.browse(1)}/>
+      }
     </div>
   </main>
 }

@@ -9,8 +9,10 @@ import ../rules/tally
 pub helper sitting(challenge: Challenge) {
   pub var marks = challenge.first_marks()
   pub var chosen: Strip? = none
+  var splits = List<Strip>()
   var history = undo.History<Marks>.new()
 
+  pub live chosen_clue = challenge.puzzle.clues.first_where(clue => clue.strip() == @chosen)
   pub live is_solved = tally.is_solved(challenge.puzzle, @marks)
   pub live is_untouched = @marks == challenge.first_marks()
   pub live can_undo = @history.can_undo()
@@ -41,6 +43,19 @@ pub helper sitting(challenge: Challenge) {
   pub fn step_forward() {
     var changed = copy @marks
     if @history.redo(edit changed) { set_marks(changed) }
+  }
+
+  pub fn is_split(strip: Strip) -> Bool { @splits.has(strip) }
+
+  pub fn split(strip: Strip) {
+    if not is_split(strip) { @splits.push(strip) }
+  }
+
+  // Goes forward or back through the strips. If none is chosen, it starts at the first.
+  pub fn browse(steps: Int) {
+    clues = challenge.puzzle.clues
+    at = clues.find_where(clue => clue.strip() == @chosen) else -steps
+    @chosen = clues[(at + steps).floor_mod(clues.size)].strip()
   }
 
   // Choosing a strip again puts it away.

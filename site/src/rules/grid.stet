@@ -60,6 +60,12 @@ pub const strips: List<Strip> =
 
 pub fn Strip.holds(self, tile: Tile) -> Bool { tile.row(@corner) == @row }
 
+// A strip's tiles, in order from the end where its count is written.
+pub fn Strip.tiles(self) -> List<Tile> {
+  near = Corner.all[(Int(@corner) + 2) % 3]
+  tiles.filter(tile => @holds(tile)).sorted_by(tile => (tile.row(near), not tile.points_down()))
+}
+
 pub fn Strip.name(self) -> Text { "{@corner.letter}{@row + 1}" }
 
 // The tiles fill a triangular grid: each is where three strips meet, and no two share a place.

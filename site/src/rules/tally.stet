@@ -1,9 +1,9 @@
 // How the player's marks measure up to the counts.
-import ./counting { counts_grow }
+import ./counting { Part, counts_grow, kept_among }
 import ./marks { Bounds, Marks, agrees, mark_for, marks_of }
 import ./puzzle { Puzzle }
 import ./search { Clue, fits }
-import ./stencils { Stencils, pieces_in }
+import ./stencils { Cell, Stencils, pieces_in }
 
 // The fewest and the most pieces that there can be, however the open cells turn out.
 pub data Span { least: Int, most: Int }
@@ -64,4 +64,33 @@ pub fn is_solved(puzzle: Puzzle, marks: Marks) -> Bool {
   }
 
   marks == marks_of(puzzle.solution)
+}
+
+pub fn factor_span(cells: [Cell], marks: Marks) -> Span {
+  bounds = Bounds(marks)
+  Span { least: kept_among(bounds.least, cells), most: kept_among(bounds.most, cells) }
+}
+
+pub fn part_span(one: Part, marks: Marks) -> Span {
+  bounds = Bounds(marks)
+  Span { least: one.count(bounds.least), most: one.count(bounds.most) }
+}
+
+// A part of a strip, and how many pieces of the hidden lace it has.
+pub data Share { part: Part, pieces: Int }
+
+// Breaks a count into its parts, leaving out those that have no tiles.
+pub fn shares_of(clue: Clue, solution: Stencils) -> List<Share> {
+  claim result.sum(share => share.pieces) == pieces_in(solution, clue.strip())
+
+  var shares = List<Share>()
+  parts = clue.crossing.parts
+  for at, one in parts {
+    invariant shares.sum(share => share.pieces) == parts[..at].sum(it => it.count(solution))
+
+    if one.large.is_empty() or one.middle.is_empty() { continue }
+    shares.push(Share { part: one, pieces: one.count(solution) })
+  }
+
+  shares
 }

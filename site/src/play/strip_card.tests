@@ -1,0 +1,58 @@
+import test_tabs { css, open_tab }
+import ../steps { enter, pin }
+
+with test_tabs
+
+// In the first puzzle, B15 follows the second band of the large and middle stencils. It follows the
+// third band of the small one where that's upright, and its first where it's turned.
+test "a strip's count is shown as a sum of products, which follows the marks" {
+  tab = open_tab("/")
+  tab.click(pin("B15"))
+  expect tab.is_visible("Strip B15 has 20 pieces")
+  expect tab.is_visible("Your marks leave 0–22: not settled")
+  expect tab.texts(css(".factor"))
+    == ["0–2", "2", "5", "0–2", "0", "1", "0–1", "2", "1", "0–1", "0", "5"]
+  expect tab.texts(css(".product")) == ["0–20", "0", "0–2", "0"]
+  expect tab.count(css(".cell.lit")) == 3
+  expect tab.count(css("#cell-3.lit, #cell-6.lit, #cell-7.lit")) == 3
+
+  enter(tab, "???#??#")
+  expect tab.is_visible("Your marks leave 20–22: not settled")
+  enter(tab, "#", first: 7)
+  expect tab.is_visible("Your marks leave 22: too many")
+  expect tab.texts(css(".product")) == ["20", "0", "2", "0"]
+  expect tab.count(css(".flat polygon")) == 29
+  expect tab.count(css(".flat .sure")) == 22
+}
+
+test "splitting a count tells what each part really adds, for that strip alone" {
+  tab = open_tab("/")
+  tab.click(pin("B15"))
+  enter(tab, "???.???#")
+  tab.click("Split the 20")
+  expect tab.texts(css(".share")) == ["needs 20", "needs 0", "needs 0", "needs 0"]
+  tab.click("Next strip")
+  expect tab.count(css(".share")) == 0
+  tab.click("Split the 46")
+  expect tab.is_visible("45 + 0 + 1 = 46")
+}
+
+test "pointing at a part lights its tiles on the lace, until the strip changes" {
+  tab = open_tab("/")
+  tab.click(pin("B15"))
+  tab.hover(css(".parts li:last-child"))
+  expect (tab.attribute(css(".spotlight"), "d") else "").bytes.count(it => it == 'M') == 5
+  tab.press("n")
+  expect tab.count(css(".spotlight")) == 0
+}
+
+test "the strips can be browsed in a ring, and put away" {
+  tab = open_tab("/")
+  tab.click("Look along a strip")
+  expect tab.is_visible("Strip A1 has 1 piece")
+  tab.click("Previous strip")
+  expect tab.is_visible("Strip C19 has 18 pieces")
+  expect tab.texts(css(".pin.lit")) == ["18"]
+  tab.click(pin("C19"))
+  expect tab.is_visible("Look along a strip")
+}
