@@ -6,15 +6,16 @@ import ../drawing/pins { Pins }
 import ../drawing/stencil_editor { StencilEditor }
 import ../rules/challenge { Challenge }
 import ../rules/counting { Part }
-import ../rules/marks { Bounds }
 import ../rules/stencils { Cell }
+import ./hint_card { HintCard }
 import ./legend { Legend }
 import ./session { sitting }
 import ./strip_card { StripCard }
 
-pub type Command = undo | redo | next_strip | previous_strip
+pub type Command = hint | undo | redo | next_strip | previous_strip
 
 pub live commands = [
+  shortcuts.Command { id: Command.hint, label: "Hint, or more of one", keys: "h" },
   shortcuts.Command { id: Command.undo, label: "Undo", keys: "mod+z" },
   shortcuts.Command { id: Command.redo, label: "Redo", keys: "mod+shift+z" },
   shortcuts.Command { id: Command.next_strip, label: "Next strip", keys: "n" },
@@ -27,10 +28,9 @@ pub view Play(challenge: Challenge) {
   var pointed_part: Part? = none
   var listener = shortcuts.Listener()
 
-  live deciding = @game.chosen_clue.map(clue => clue.open_cells(Bounds(@game.marks))) else []
-
   fn run(command: Command) {
     match command {
+      :hint => @game.ask_for_hint()
       :undo => @game.step_back()
       :redo => @game.step_forward()
       :next_strip => @game.browse(1)
@@ -44,7 +44,7 @@ pub view Play(challenge: Challenge) {
         <Pins
           clues={challenge.puzzle.clues}
           marks={@game.marks}
-          lit={[@game.chosen].filter_map(it => it)}
+          lit={@game.lit_strips}
           on.choose={@game.choose(value)}
         />
         if @pointed_part is some(one)
@@ -60,11 +60,12 @@ pub view Play(challenge: Challenge) {
         marks={@game.marks}
         cycle={[:open, :kept, :cut]}
         locked={challenge.given}
-        lit={@deciding}
+        lit={@game.lit_cells}
         on.move={@game.mark(value.cell, value.mark)}
         on.point={@pointed = value}
       />
       if @game.is_solved { <p role="status">"Solved"</p> }
+      if @game.hint is some(hint) { <HintCard hint={hint} game={@game}/> }
       if @game.chosen_clue is some(clue) {
         <StripCard
           clue={clue}
@@ -108,6 +109,9 @@ view Toolbar(title: Str, game: sitting) {
       on.click={game.start_over()}
     >
       <Icon name={icons.eraser}/>
+    </button>
+    <button disabled={game.is_solved} on.click={if game.hint is none { game.ask_for_hint() }}>
+      <Icon name={icons.lightbulb}/>"Hint"
     </button>
   </div>
 }

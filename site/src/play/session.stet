@@ -2,23 +2,41 @@
 import extra/undo
 import ../rules/challenge { Challenge }
 import ../rules/grid { Strip }
-import ../rules/marks { Mark, Marks }
+import ../rules/hints { Hint, hint_for }
+import ../rules/marks { Bounds, Mark, Marks, mark_for }
 import ../rules/stencils { Cell }
 import ../rules/tally
 
 pub helper sitting(challenge: Challenge) {
   pub var marks = challenge.first_marks()
   pub var chosen: Strip? = none
+  pub var hint: Hint? = none
+  pub var is_explained = false
   var splits = List<Strip>()
   var history = undo.History<Marks>.new()
 
   pub live chosen_clue = challenge.puzzle.clues.first_where(clue => clue.strip() == @chosen)
+
+  pub live lit_strips = challenge.puzzle.clues
+    .filter(clue => clue.strip() == @chosen or (@hint is some(shown) and shown.clues().has(clue)))
+    .map(clue => clue.strip())
+
+  // The cell that a hint is about, or else those on which the chosen strip still depends.
+  pub live lit_cells: List<Cell> = if @hint is some(shown) and @is_explained {
+    [shown.cell]
+  } else {
+    @chosen_clue.map(clue => clue.open_cells(Bounds(@marks))) else []
+  }
+
   pub live is_solved = tally.is_solved(challenge.puzzle, @marks)
   pub live is_untouched = @marks == challenge.first_marks()
   pub live can_undo = @history.can_undo()
   pub live can_redo = @history.can_redo()
 
-  fn set_marks(changed: Marks) { @marks = changed }
+  fn set_marks(changed: Marks) {
+    @marks = changed
+    close_hint()
+  }
 
   fn move_to(changed: Marks) {
     if changed == @marks { return }
@@ -43,6 +61,23 @@ pub helper sitting(challenge: Challenge) {
   pub fn step_forward() {
     var changed = copy @marks
     if @history.redo(edit changed) { set_marks(changed) }
+  }
+
+  // The first call says where to look, the second explains, and the third makes the mark.
+  pub fn ask_for_hint() {
+    if @hint is some(shown) {
+      if @is_explained { mark(shown.cell, mark_for(shown.is_kept)) } else { @is_explained = true }
+      return
+    }
+
+    found = hint_for(challenge.puzzle, @marks) else return
+    if found.clues().last() is some(clue) { @chosen = clue.strip() }
+    @hint = found
+  }
+
+  pub fn close_hint() {
+    @hint = none
+    @is_explained = false
   }
 
   pub fn is_split(strip: Strip) -> Bool { @splits.has(strip) }

@@ -16,11 +16,15 @@ pub spec fn forces(marks: Marks, clues: [Clue], cell: Cell, solution: Stencils) 
   }
 }
 
+pub spec fn is_sound(step: Step, marks: Marks, solution: Stencils) -> Bool {
+  step.cells.size > 0 and every cell in step.cells {
+    marks[cell] == :open and forces(marks, step.clues, cell, solution)
+  }
+}
+
 // Finds the first clue that settles something, or failing that, the first pair.
 pub fn next_step(solution: Stencils, marks: Marks, clues: [Clue], effort: Effort) -> Step? {
-  claim if result is some(step) {
-    step.cells.size > 0 and every cell in step.cells { forces(marks, step.clues, cell, solution) }
-  }
+  claim if result is some(step) { is_sound(step, marks, solution) }
 
   bounds = Bounds(marks)
   open = clues.map(clue => clue.open_cells(bounds))
@@ -43,13 +47,14 @@ pub fn next_step(solution: Stencils, marks: Marks, clues: [Clue], effort: Effort
 }
 
 fn step_by(solution: Stencils, marks: Marks, clues: [Clue], open: [Cell]) -> Step? {
-  claim if result is some(step) {
-    step.cells.size > 0 and every cell in step.cells { forces(marks, step.clues, cell, solution) }
-  }
+  require every cell in open { marks[cell] == :open }
+  claim if result is some(step) { is_sound(step, marks, solution) }
 
   var cells = List<Cell>()
   for cell in open {
-    invariant every settled in cells { forces(marks, clues, settled, solution) }
+    invariant every settled in cells {
+      marks[settled] == :open and forces(marks, clues, settled, solution)
+    }
 
     if find_fit(contrary(marks, cell, solution), clues) is none { cells.push(cell) }
   }

@@ -1,0 +1,21 @@
+// A hint, which is given in stages: where to look, then why, and then the mark itself.
+import icons { Icon }
+import ../rules/hints { Hint }
+import ./session { sitting }
+
+pub view HintCard(hint: Hint, game: sitting) {
+  <section class="panel hint" aria-label="Advice">
+    <p role="status">
+      {if game.is_explained { hint.explanation() } else { hint.nudge() }}
+    </p>
+    <div class="row">
+      // A double click would skip past the explanation, so its second click is ignored.
+      <button class="small" on.click={if event.click_count < 2 { game.ask_for_hint() }}>
+        if game.is_explained { "Mark it" } else { "Show me" }
+      </button>
+      <button class="ghost icon small" aria-label="Close the hint" on.click={game.close_hint()}>
+        <Icon name={icons.x}/>
+      </button>
+    </div>
+  </section>
+}

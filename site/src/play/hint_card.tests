@@ -1,0 +1,50 @@
+import test_tabs { css, open_tab }
+import ../steps { cell, enter, stencil }
+
+with test_tabs
+
+test "a hint says where to look, then why, and then makes the mark" {
+  tab = open_tab("/")
+  tab.click("Hint")
+  expect tab.is_visible("Look at strip A1. It settles a cell by itself.")
+  expect tab.is_visible("Strip A1 has 1 piece")
+  tab.click("Show me")
+  expect tab.texts(css(".hint p")) == [
+    "If the large stencil’s top corner cell were cut, A1 would have exactly 0. "
+      + "It has 1, so that cell is kept.",
+  ]
+  expect tab.count(css("#cell-0.lit")) == 1
+  tab.click("Mark it")
+  expect stencil(tab) == "#????????"
+  expect tab.count(css(".hint")) == 0
+}
+
+test "a wrong mark is pointed out before anything else" {
+  tab = open_tab("/")
+  enter(tab, "#????#")
+  tab.click("Hint")
+  expect tab.is_visible("At least one of your marks is wrong.")
+  tab.click("Show me")
+  expect tab.is_visible("The large stencil’s lower left cell should be cut.")
+  tab.click("Mark it")
+  expect stencil(tab) == "#????.???"
+}
+
+test "a hint goes as soon as the marks that it was about change" {
+  tab = open_tab("/")
+  tab.click(cell(0))
+  for change in ["Undo", "Redo", cell(4), "Start over"] {
+    tab.click("Hint")
+    tab.click("Show me")
+    tab.click(change)
+    expect tab.count(css(".hint")) == 0
+  }
+}
+
+test "double clicks don't give away more than was asked for" {
+  tab = open_tab("/")
+  tab.double_click("Hint")
+  tab.double_click("Show me")
+  expect tab.is_visible("Mark it")
+  expect stencil(tab) == "?????????"
+}

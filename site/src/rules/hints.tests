@@ -1,0 +1,50 @@
+import ./book { entries }
+import ./grid { strips }
+import ./marks { blank, marks_of }
+import ./samples { pascal }
+
+expect shortfall([4], 6) == "exactly 4"
+expect shortfall([0, 2, 4], 6) == "at most 4"
+expect shortfall([8, 12], 6) == "at least 8"
+expect shortfall([0, 8, 12], 6) == "either 0 or at least 8"
+expect shortfall([0, 4, 8, 12], 6) == "either at most 4 or at least 8"
+
+test "hints reason their way through every puzzle in the book, from its own counts" {
+  puzzle = entries[each(0..39)].puzzle()
+  var marks = blank
+  for _ in 0..27 {
+    hint = hint_for(puzzle, marks) else panic("there's a cell left")
+    :forced(clues, otherwise) = hint.reason else panic("it needs no guess")
+    expect clues.all(clue => puzzle.clues.has(clue))
+    expect not otherwise.has(clues[clues.size - 1].count)
+    expect hint.explanation().ends_with(if hint.is_kept { "is kept." } else { "is cut." })
+    marks[hint.cell] = mark_for(hint.is_kept)
+  }
+
+  expect marks == marks_of(puzzle.solution)
+}
+
+test "there's a reason for the next step, in whatever order the player got this far" (
+  known: [Bool; 27],
+  at: u8,
+) {
+  puzzle = entries[Int(at) % 39].puzzle()
+  var marks = marks_of(puzzle.solution)
+  for cell in 0..27 {
+    if not known[cell] { marks[cell] = :open }
+  }
+
+  if hint_for(puzzle, marks) is some(hint) { expect hint.explanation().starts_with("If the") }
+}
+
+test "a hint from two strips gives both of their parts in the argument" {
+  // A3 needs one of the small stencil's cells 5, 6 and 7, and B2 needs two of 3, 6 and 7.
+  puzzle = Puzzle.of(pascal, strips) else panic("it has no twin")
+  var marks = marks_of(pascal)
+  for position in [1, 2, 3, 5, 6, 7] { marks[18 + position] = :open }
+  hint = hint_for(puzzle, marks) else panic("there's a cell left")
+  expect hint.nudge() == "Weigh strips A3 and B2 together."
+  expect hint.explanation()
+    == "If the small stencil’s lower left cell were kept and A3 had its 3, B2 would have at most 1. "
+      + "It has 2, so that cell is cut."
+}
