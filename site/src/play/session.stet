@@ -1,5 +1,6 @@
 // The state of one sitting at one puzzle, and all that the player can do to it.
 import extra/undo
+import ../progress
 import ../rules/challenge { Challenge }
 import ../rules/grid { Strip }
 import ../rules/hints { Hint, hint_for }
@@ -8,13 +9,14 @@ import ../rules/stencils { Cell }
 import ../rules/tally
 
 pub helper sitting(challenge: Challenge) {
-  pub var marks = challenge.first_marks()
   pub var chosen: Strip? = none
   pub var hint: Hint? = none
   pub var is_explained = false
-  var splits = List<Strip>()
   var history = undo.History<Marks>.new()
 
+  live record = progress.record_of(challenge.name)
+  pub live marks = @record.marks else challenge.first_marks()
+  pub live hints_taken = @record.hints + @record.splits.size
   pub live chosen_clue = challenge.puzzle.clues.first_where(clue => clue.strip() == @chosen)
 
   pub live lit_strips = challenge.puzzle.clues
@@ -33,8 +35,26 @@ pub helper sitting(challenge: Challenge) {
   pub live can_undo = @history.can_undo()
   pub live can_redo = @history.can_redo()
 
+  // Undo mustn't erase another tab's work, and a hint mustn't outlive the marks that it's about.
+  task follow_other_tabs {
+    restart on progress.outside_changes
+
+    @history.clear()
+    close_hint()
+  }
+
   fn set_marks(changed: Marks) {
-    @marks = changed
+    found = if tally.is_solved(challenge.puzzle, changed) {
+      some(challenge.puzzle.solution)
+    } else {
+      none
+    }
+
+    progress.change(challenge.name, (edit it) => {
+      it.marks = changed
+      if found is not none { it.found = found }
+    })
+
     close_hint()
   }
 
@@ -73,6 +93,7 @@ pub helper sitting(challenge: Challenge) {
     found = hint_for(challenge.puzzle, @marks) else return
     if found.clues().last() is some(clue) { @chosen = clue.strip() }
     @hint = found
+    progress.change(challenge.name, (edit it) => it.hints += 1)
   }
 
   pub fn close_hint() {
@@ -80,10 +101,11 @@ pub helper sitting(challenge: Challenge) {
     @is_explained = false
   }
 
-  pub fn is_split(strip: Strip) -> Bool { @splits.has(strip) }
+  pub fn is_split(strip: Strip) -> Bool { @record.splits.has(strip.name()) }
 
   pub fn split(strip: Strip) {
-    if not is_split(strip) { @splits.push(strip) }
+    if is_split(strip) { return }
+    progress.change(challenge.name, (edit it) => it.splits.push(strip.name()))
   }
 
   // Goes forward or back through the strips. If none is chosen, it starts at the first.

@@ -1,0 +1,31 @@
+// What the player has done, which the browser keeps and every tab shares.
+import json { Json }
+import storage
+import ./rules/marks { Marks }
+import ./rules/stencils { Stencils }
+
+pub data Record {
+  marks: Marks? = none,
+  hints: Int = 0,
+  // The names of the strips whose counts have been split.
+  splits: List<Text> = [],
+  // A lace stays in the book once it's been found, even if its puzzle is started over.
+  found: Stencils? = none,
+}
+
+pub Record is Json
+
+data Progress { records: Map<Text, Record> = Map() }
+
+Progress is Json
+
+// This goes up whenever another tab saves.
+pub var outside_changes = 0
+
+live saved = storage.slot("progress", Progress {}, on.outside_change: @outside_changes += 1)
+
+pub fn record_of(name: Str) -> Record { @saved.value.records.get(name) else Record {} }
+
+pub fn change(name: Str, make_change: pure fn(edit Record)) {
+  @saved.change(it => make_change(edit it.records.get_or_insert(name, Record {})))
+}
