@@ -55,6 +55,18 @@ h1, h2, h3 { margin: 0; font-family: var(--font-heading); font-weight: 500 }
 
 .masthead h1 { display: flex; align-items: center; gap: 0.6rem; font-size: 1.45rem }
 .masthead img { width: 1.3em }
+.masthead nav { display: flex; align-items: center; gap: 0.15rem }
+
+.masthead nav > * {
+  padding: 0.4rem 0.75rem;
+  border-radius: 2rem;
+  color: var(--muted-foreground);
+  font: inherit;
+  text-decoration: none;
+  white-space: nowrap;
+}
+
+.masthead nav > :is(:hover, [aria-current]) { background: #ffffff14; color: var(--thread) }
 
 /* Playing and designing share this layout, with the lace on one side and the tools on the other. */
 .bench {

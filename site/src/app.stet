@@ -1,12 +1,63 @@
+// The page's frame, and which screen it shows. Screens are named in the query string, so that the
+// page works from any folder of any static host.
+import router
+import site
 import widgets/tooltips
+import ./drawing/keepsake { Dye }
+import ./pattern_book { PatternBook }
 import ./play/play { Play }
-import ./rules/book { entries }
+import ./progress
 import ./rules/challenge { Challenge }
 
+const config = site.Config { base: "./" }
+
+type Screen = play | book
+
+// An address that names no puzzle goes on with the one that was last worked on.
+var resumed = progress.latest
+var last_shown = progress.latest
+
+live screen = Screen.from_name(router.query("show") else "") else :play
+live asked_for = router.query("play") else @resumed
+live challenge = Challenge.named(@asked_for)
+
+task follow_address {
+  restart on @screen, @asked_for
+
+  if @screen == :play and @challenge is not none { @last_shown = @asked_for }
+}
+
 view Page() {
+  <Masthead/>
+  match @screen {
+    :play => if @challenge is some(challenge) {
+      <Play key={challenge.name} challenge={challenge}/>
+    } else {
+      <NoSuchPuzzle/>
+    }
+    :book => <PatternBook/>
+  }
+  <Dye/>
+  <tooltips.Tooltips/>
+}
+
+view Masthead() {
   <header class="masthead">
     <h1><img src="icon.svg" alt=""/>"Triangles Within Triangles"</h1>
+    <nav>
+      <a href="?play={@last_shown}" aria-current={if @screen == :play { "page" }}>
+        "Play"
+      </a>
+      <a href="?show=book" aria-current={if @screen == :book { "page" }}>
+        "Pattern book"
+      </a>
+    </nav>
   </header>
-  <Play challenge={Challenge(entries[0])}/>
-  <tooltips.Tooltips/>
+}
+
+view NoSuchPuzzle() {
+  <main class="flow narrow">
+    <h2>"That link doesn’t lead to a puzzle"</h2>
+    <p>"It may have been cut short. " <a href="?show=book">"Choose one from the book."</a></p>
+  </main>
 }

@@ -15,7 +15,7 @@ pub data Record {
 
 pub Record is Json
 
-data Progress { records: Map<Text, Record> = Map() }
+data Progress { records: Map<Text, Record> = Map(), latest: Text = "warmup-1" }
 
 Progress is Json
 
@@ -24,8 +24,13 @@ pub var outside_changes = 0
 
 live saved = storage.slot("progress", Progress {}, on.outside_change: @outside_changes += 1)
 
+pub live latest = @saved.value.latest
+
 pub fn record_of(name: Str) -> Record { @saved.value.records.get(name) else Record {} }
 
 pub fn change(name: Str, make_change: pure fn(edit Record)) {
-  @saved.change(it => make_change(edit it.records.get_or_insert(name, Record {})))
+  @saved.change(it => {
+    make_change(edit it.records.get_or_insert(name, Record {}))
+    it.latest = name
+  })
 }

@@ -24,3 +24,8 @@ pub fn stencil(tab: BrowserTab, first: Int = 0) -> Text {
 
   picture
 }
+
+// How many tiles a path draws.
+pub fn tiles_in(tab: BrowserTab, selector: Str) -> Int {
+  (tab.attribute(css(selector), "d") else "").bytes.count(byte => byte == 'M')
+}

@@ -1,5 +1,5 @@
 import test_tabs { css, open_tab }
-import ../steps { cell, enter, stencil }
+import ../steps { cell, enter, stencil, tiles_in }
 
 with test_tabs
 
@@ -35,7 +35,7 @@ test "a given stencil can't be changed" {
 test "pointing at a cell picks out its 81 echoes" {
   tab = open_tab("/")
   tab.hover(cell(4))
-  expect (tab.attribute(css(".echo.scale-large"), "d") else "").bytes.count(it => it == 'M') == 81
+  expect tiles_in(tab, ".echo.scale-large") == 81
   tab.hover(css("h2"))
   expect tab.count(css(".echo")) == 0
 }

@@ -1,5 +1,5 @@
 import test_tabs { css, open_tab }
-import ../steps { enter, pin }
+import ../steps { enter, pin, tiles_in }
 
 with test_tabs
 
@@ -41,7 +41,7 @@ test "pointing at a part lights its tiles on the lace, until the strip changes" 
   tab = open_tab("/")
   tab.click(pin("B15"))
   tab.hover(css(".parts li:last-child"))
-  expect (tab.attribute(css(".spotlight"), "d") else "").bytes.count(it => it == 'M') == 5
+  expect tiles_in(tab, ".spotlight") == 5
   tab.press("n")
   expect tab.count(css(".spotlight")) == 0
 }

@@ -22,6 +22,8 @@ pub fn Challenge.new(entry: Entry) -> Challenge {
   }
 }
 
+pub fn Challenge.named(name: Str) -> Challenge? { Challenge(try Entry.named(name)) }
+
 pub fn Challenge.is_given(self, cell: Cell) -> Bool { @given.has(scale_of(cell)) }
 
 pub fn Challenge.first_marks(self) -> Marks {

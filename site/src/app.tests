@@ -1,0 +1,61 @@
+import test_tabs { css, open_tab }
+import ./steps { cell, enter, stencil, tiles_in }
+
+with test_tabs
+
+test "each puzzle keeps its own marks, and takes nothing over from the last" {
+  tab = open_tab("/")
+  tab.click(cell(0))
+  tab.click("Hint")
+  tab.click("Pattern book")
+  tab.click("Fiendish 2, new")
+  expect tab.texts(css(".pin")) == ["9", "15", "0", "9", "36", "18"]
+  expect stencil(tab) == "?????????"
+  expect tab.is_disabled("Undo") and tab.count(css(".hint, .pin.lit")) == 0
+  tab.back()
+  tab.click("Warm-up 1, begun")
+  expect stencil(tab) == "#????????"
+}
+
+test "Play goes back to the puzzle that was open, and a new visit to the one last worked on" {
+  tab = open_tab("/?play=tricky-3")
+  tab.click("Pattern book")
+  tab.click("Play")
+  expect tab.texts(css("h2")) == ["Tricky 3"]
+  tab.click(cell(0))
+  expect open_tab("/").texts(css("h2")) == ["Tricky 3"]
+}
+
+test "a lace that's been found stays in the book, even if its puzzle is started over" {
+  tab = open_tab("/?show=book")
+  expect tab.is_visible("0 of 39 laces found")
+  tab.click("Warm-up 1, new")
+  enter(tab, "#####.#.#")
+  tab.click("Start over")
+  tab.click("Pattern book")
+  expect tab.is_visible("1 of 39 laces found") and tab.is_visible("Warm-up 1, found")
+
+  // Of its 336 pieces, 6 × 6 × 5 + 1 × 6 × 3 point up.
+  expect tiles_in(tab, ".keepsake path:first-child") == 198
+  expect tiles_in(tab, ".keepsake path:last-child") == 138
+}
+
+test "a link to no puzzle says so, and offers a way on" {
+  tab = open_tab("/?play={each("gentle-13", "", "nonsense")}")
+  expect tab.is_visible("That link doesn’t lead to a puzzle")
+  tab.click("Play")
+  expect tab.texts(css("h2")) == ["Warm-up 1"]
+}
+
+test "shortcuts work before anything has been clicked" {
+  tab = open_tab("/")
+  tab.press("n")
+  expect tab.is_visible("Strip A1 has 1 piece")
+}
+
+test "a puzzle from the foot of the book opens at the top of the page" {
+  tab = open_tab("/?show=book")
+  tab.resize(390, 600)
+  tab.click("Fiendish 12, new")
+  expect tab.bounding_box(css(".masthead")).y == 0.0
+}

@@ -1,0 +1,1 @@
+.keepsake { display: block; width: 100%; fill: url(#dye) }
