@@ -20,13 +20,19 @@
 .tile {
   fill: var(--thread);
   transform-box: fill-box;
-  transform-origin: center;
+  transform-origin: 50% 66.67%;
 }
+
+.tile.down { transform-origin: 50% 33.33% }
 
 .tile.gone { fill-opacity: 0; scale: 0.2 }
 .tile.faint { fill: var(--gauze); fill-opacity: 0.2 }
 .tile.likely { fill: var(--gauze); fill-opacity: 0.34 }
 .tile.nearly { fill: var(--gauze); fill-opacity: 0.52 }
+
+.dyed .tile { fill: url(#dye) }
+.dyed .tile.sure.down { fill-opacity: 0.7 }
+.dyed .guide { opacity: 0.3 }
 
 .spotlight { --tint: var(--hint) }
 
@@ -43,4 +49,11 @@
     transition: fill 0.25s, fill-opacity 0.25s, scale 0.25s;
     transition-delay: var(--ripple);
   }
+
+  .dyed .tile { animation: bloom 0.7s calc(var(--ripple) * 3) ease-in-out }
+}
+
+@keyframes bloom {
+  40% { transform: scale(0.3) rotate(60deg) }
+  100% { transform: rotate(120deg) }
 }

@@ -8,11 +8,12 @@ const all_points: List<Text> = tiles.map(tile => tile_points(tile))
 
 // The tiles that the cell `echo` decides are picked out. The children are drawn over the lace, in
 // its coordinates.
-pub view Lace(marks: Marks, echo: Cell? = none, children: view()) {
+pub view Lace(marks: Marks, echo: Cell? = none, is_dyed: Bool = false, children: view()) {
   live sure = tiles.count(tile => thread_of(marks, tile) == :sure)
 
   <svg
     class="lace"
+    class.dyed={is_dyed}
     viewBox="-340 -62 650 606"
     role="group"
     aria-label="The lace, with {@sure.with_noun("piece", "pieces")} sure to remain"
@@ -21,6 +22,7 @@ pub view Lace(marks: Marks, echo: Cell? = none, children: view()) {
     for at, tile in tiles key at {
       <polygon
         class="tile {thread_of(marks, tile).name}"
+        class.down={tile.points_down()}
         points={all_points[at]}
         style.--ripple="{ripple_delay(tile)}ms"
       />

@@ -10,6 +10,7 @@ import ../rules/stencils { Cell }
 import ./hint_card { HintCard }
 import ./legend { Legend }
 import ./session { sitting }
+import ./solved_card { SolvedCard }
 import ./strip_card { StripCard }
 
 pub type Command = hint | undo | redo | next_strip | previous_strip
@@ -40,7 +41,11 @@ pub view Play(challenge: Challenge) {
 
   <main class="bench" on.keydown={if @listener.press(event, @commands) is some(id) { run(id) }}>
     <div class="picture">
-      <Lace marks={@game.marks} echo={@pointed}>
+      <Lace
+        marks={@game.marks}
+        echo={if not @game.is_solved { @pointed } else { none }}
+        is_dyed={@game.is_solved}
+      >
         <Pins
           clues={challenge.puzzle.clues}
           marks={@game.marks}
@@ -64,7 +69,9 @@ pub view Play(challenge: Challenge) {
         on.move={@game.mark(value.cell, value.mark)}
         on.point={@pointed = value}
       />
-      if @game.is_solved { <p role="status">"Solved"</p> }
+      if @game.is_solved {
+        <SolvedCard challenge={challenge} hints={@game.hints_taken}/>
+      }
       if @game.hint is some(hint) { <HintCard hint={hint} game={@game}/> }
       if @game.chosen_clue is some(clue) {
         <StripCard
@@ -73,7 +80,7 @@ pub view Play(challenge: Challenge) {
           game={@game}
           on.point={@pointed_part = value}
         />
-      } else {
+      } else if not @game.is_solved {
         <Legend on.browse={@game.browse(1)}/>
       }
     </div>

@@ -56,6 +56,7 @@ pub helper sitting(challenge: Challenge) {
     })
 
     close_hint()
+    if @is_solved { @chosen = none }
   }
 
   fn move_to(changed: Marks) {

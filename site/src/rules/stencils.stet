@@ -67,3 +67,10 @@ pub fn is_echo(cell: Cell, tile: Tile) -> Bool {
     or cell == cell_at(:middle, tile.middle)
     or cell == cell_at(:small, tile.small)
 }
+
+// The size of a lace, as in "7 × 6 × 8 = 336 pieces".
+pub fn piece_product(stencils: Stencils) -> Text {
+  kept = Scale.all.map(scale => positions.count(position => stencils[cell_at(scale, position)]))
+  pieces: Int = kept[0] * kept[1] * kept[2]
+  "{kept[0]} × {kept[1]} × {kept[2]} = {pieces.with_noun("piece", "pieces")}"
+}

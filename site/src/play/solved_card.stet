@@ -1,0 +1,23 @@
+// What's shown when a puzzle has been solved.
+import icons { Icon }
+import ../rules/challenge { Challenge }
+import ../rules/stencils { piece_product }
+
+pub view SolvedCard(challenge: Challenge, hints: Int) {
+  live help = if hints == 0 { "without a hint" } else { "with {hints.with_noun("hint", "hints")}" }
+
+  <section class="panel solved" aria-label="Result">
+    <h3 role="status">"Solved"</h3>
+    <p>
+      "Your stencils leave {piece_product(challenge.puzzle.solution)}, and no others fit these counts. " "You found them {@help}."
+    </p>
+    <div class="row">
+      if challenge.next is some(next) {
+        <a class="button primary" href="?play={next.name()}">
+          "On to {next.title()}" <Icon name={icons.arrow_right}/>
+        </a>
+      }
+      <a class="button" href="?show=book">"Open the pattern book"</a>
+    </div>
+  </section>
+}
