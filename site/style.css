@@ -20,6 +20,8 @@
   --background: var(--pillow);
   --card: var(--panel);
   --popover: var(--panel);
+  --secondary: #32325e;
+  --accent: #3b3b6d;
   --border: var(--seam);
   --foreground: var(--thread);
   --font-size: 15px;

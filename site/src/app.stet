@@ -2,16 +2,18 @@
 // page works from any folder of any static host.
 import router
 import site
+import widgets/toasts
 import widgets/tooltips
 import ./drawing/keepsake { Dye }
 import ./pattern_book { PatternBook }
 import ./play/play { Play }
 import ./progress
 import ./rules/challenge { Challenge }
+import ./studio { Studio }
 
 const config = site.Config { base: "./" }
 
-type Screen = play | book
+type Screen = play | book | studio
 
 // An address that names no puzzle goes on with the one that was last worked on.
 var resumed = progress.latest
@@ -36,8 +38,10 @@ view Page() {
       <NoSuchPuzzle/>
     }
     :book => <PatternBook/>
+    :studio => <Studio/>
   }
   <Dye/>
+  <toasts.ToastList/>
   <tooltips.Tooltips/>
 }
 
@@ -50,6 +54,9 @@ view Masthead() {
       </a>
       <a href="?show=book" aria-current={if @screen == :book { "page" }}>
         "Pattern book"
+      </a>
+      <a href="?show=studio" aria-current={if @screen == :studio { "page" }}>
+        "Studio"
       </a>
     </nav>
   </header>

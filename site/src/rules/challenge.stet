@@ -1,5 +1,7 @@
 // A puzzle as it's put to the player, with its name and any stencils that are given away.
 import ./book { Entry }
+import ./generator { puzzle_for }
+import ./lace_code
 import ./marks { Marks, agrees, blank, mark_for }
 import ./puzzle { Puzzle }
 import ./stencils { Cell, Scale, scale_of }
@@ -22,7 +24,12 @@ pub fn Challenge.new(entry: Entry) -> Challenge {
   }
 }
 
-pub fn Challenge.named(name: Str) -> Challenge? { Challenge(try Entry.named(name)) }
+// A name is either an entry's in the book, or the code of a lace that someone designed.
+pub fn Challenge.named(name: Str) -> Challenge? {
+  if Entry.named(name) is some(entry) { return Challenge(entry) }
+  design = try lace_code.decode(name)
+  Challenge { name, title: "A handmade lace", puzzle: try puzzle_for(design) }
+}
 
 pub fn Challenge.is_given(self, cell: Cell) -> Bool { @given.has(scale_of(cell)) }
 

@@ -1,0 +1,102 @@
+// Where someone cuts a lace of their own, and turns it into a puzzle for a friend.
+import browser
+import icons { Icon }
+import json { Json }
+import random
+import storage
+import widgets/toasts
+import ./drawing/lace { Lace }
+import ./drawing/stencil_editor { Move, StencilEditor }
+import ./rules/generator { random_stencils }
+import ./rules/grid { strips }
+import ./rules/lace_code
+import ./rules/marks { marks_of }
+import ./rules/puzzle { find_rival }
+import ./rules/search { Clue }
+import ./rules/stencils { Cell, Stencils, cells, is_empty, piece_product, scale_of, stencils_from }
+
+data Design { stencils: Stencils }
+Design is Json
+
+const first_design = Design { stencils: stencils_from("######### .###.###. ##.##.#.#") }
+
+live saved = storage.slot("design", first_design)
+live design = @saved.value.stencils
+live name = lace_code.encode(@design)
+live twin = find_rival(@design, strips.map(strip => Clue(@design, strip)))
+
+fn cut_or_keep(move: Move) {
+  var changed = copy @design
+  changed[move.cell] = move.mark == :kept
+  if is_empty(changed, scale_of(move.cell)) {
+    toasts.show("A stencil has to keep at least one cell.")
+    return
+  }
+
+  @saved.set(Design { stencils: changed })
+}
+
+fn shuffle() {
+  var rng = random.new(Random.bytes(8).load_le64(0))
+  @saved.set(Design { stencils: random_stencils(edit rng) })
+}
+
+action copy_link() {
+  skip if running
+
+  link = "{browser.window.origin}{browser.window.location.pathname}?play={@name}"
+  if await Clipboard.write(link) {
+    toasts.show("Link copied.", kind: :success)
+  } else {
+    toasts.show("That couldn’t be copied. Choose “Play it”, and copy the address.", kind: :warning)
+  }
+}
+
+pub view Studio() {
+  var pointed: Cell? = none
+
+  // These are the cells that no count can determine.
+  live doubtful = cells.filter(cell => @twin is some(other) and other[cell] != @design[cell])
+
+  <main class="bench">
+    <div class="picture"><Lace marks={marks_of(@design)} echo={@pointed} is_dyed/></div>
+    <div class="tools">
+      <div class="toolbar">
+        <h2>"Studio"</h2>
+        <button on.click={shuffle()}><Icon name={icons.dices}/>"Shuffle"</button>
+      </div>
+      <StencilEditor
+        marks={marks_of(@design)}
+        cycle={[:kept, :cut]}
+        lit={@doubtful}
+        on.move={cut_or_keep(value)}
+        on.point={@pointed = value}
+      />
+      <section class="panel">
+        <h3>"Cut a lace of your own"</h3>
+        <p>"Click a cell to cut it or put it back. This lace has {piece_product(@design)}."</p>
+      </section>
+      <Sharing/>
+    </div>
+  </main>
+}
+
+view Sharing() {
+  <section class="panel">
+    if @twin is none {
+      <h3>"Set it as a puzzle"</h3>
+      <p>"Whoever opens the link sees only some counts, which no other stencils fit."</p>
+      <div class="row">
+        <button class="primary" on.click={copy_link()}>
+          <Icon name={icons.link}/>"Copy the link"
+        </button>
+        <a class="button" href="?play={@name}">"Play it"</a>
+      </div>
+    } else {
+      <h3>"This lace has a twin"</h3>
+      <p>
+        "Flip all the outlined cells, and none of the 81 strips would change its count. " "So it can’t be a puzzle until you change something."
+      </p>
+    }
+  </section>
+}

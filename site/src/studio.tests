@@ -1,0 +1,54 @@
+import test_tabs { css, open_tab }
+import ./steps { cell, enter, stencil }
+
+with test_tabs
+
+test "a design's lace and its size follow each click, and outlast a reload" {
+  tab = open_tab("/?show=studio")
+  for number in [2, 9] { tab.click(cell(number)) }
+  tab.reload()
+  expect tab.has_text(css("main"), "This lace has 8 × 7 × 6 = 336 pieces.")
+  expect tab.count(css(".tile.sure")) == 336
+}
+
+test "a stencil's last cell can't be cut" {
+  tab = open_tab("/?show=studio")
+  for number in 0..9 { tab.click(cell(number)) }
+  expect stencil(tab) == "........#"
+  expect tab.is_visible("A stencil has to keep at least one cell.")
+}
+
+test "a friend who opens the link gets a puzzle whose answer is the design" {
+  tab = open_tab("/?show=studio")
+  tab.click(cell(4))
+  tab.click("Copy the link")
+  link = tab.copied() else ""
+  (start, query) = link.cut('?')
+  expect start.starts_with("http")
+  friend = open_tab("/?{query else ""}", browser: "phone")
+  expect friend.count(css(".cell.open")) == 27
+  enter(friend, "####.#### .###.###. ##.##.#.#")
+  expect friend.is_visible("Solved")
+}
+
+test "a lace with a twin isn't offered as a puzzle, and the cells in doubt are outlined" {
+  tab = open_tab("/?show=studio")
+  expect tab.is_visible("Play it")
+  for number in [23, 24, 25] { tab.click(cell(number)) }
+  expect stencil(tab, first: 18) == "##.###.##"
+  expect tab.is_visible("This lace has a twin") and not tab.is_visible("Play it")
+  expect tab.count(css(".cell.lit")) == 4
+  expect tab.count(css("#cell-20.lit, #cell-24.lit")) == 2
+}
+
+test "a link can't be made by hand for stencils that break the rules" {
+  broken = stencils_from(each("######### ......... #########", "######### ######### ##.###.##"))
+  expect open_tab("/?play={lace_code.encode(broken)}")
+    .is_visible("That link doesn’t lead to a puzzle")
+}
+
+test "Shuffle cuts a new lace" {
+  tab = open_tab("/?show=studio")
+  tab.click("Shuffle")
+  expect stencil(tab) != "#########"
+}
