@@ -5,6 +5,7 @@ import site
 import widgets/toasts
 import widgets/tooltips
 import ./drawing/keepsake { Dye }
+import ./help { Help }
 import ./pattern_book { PatternBook }
 import ./play/play { Play }
 import ./progress
@@ -46,6 +47,8 @@ view Page() {
 }
 
 view Masthead() {
+  var shows_help = false
+
   <header class="masthead">
     <h1><img src="icon.svg" alt=""/>"Triangles Within Triangles"</h1>
     <nav>
@@ -58,8 +61,10 @@ view Masthead() {
       <a href="?show=studio" aria-current={if @screen == :studio { "page" }}>
         "Studio"
       </a>
+      <button class="plain" on.click={@shows_help = true}>"How to play"</button>
     </nav>
   </header>
+  if @shows_help { <Help on.close={@shows_help = false}/> }
 }
 
 view NoSuchPuzzle() {

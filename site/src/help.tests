@@ -1,0 +1,16 @@
+import test_tabs { css, open_tab, role }
+import ./steps { tiles_in }
+
+test "the help shows a lace after each cut, and keeps the puzzle's keys out" with test_tabs {
+  tab = open_tab("/")
+  tab.click("How to play")
+  pieces = [1, 2, 3].map(
+    figure => [1, 2].sum(
+      path => tiles_in(tab, ".cuts figure:nth-child({figure}) path:nth-child({path})")
+    )
+  )
+  expect pieces == [8 * 81, 8 * 6 * 9, 8 * 6 * 6]
+  tab.press("h")
+  tab.press("escape")
+  expect tab.count(role(:dialog)) == 0 and tab.count(css(".hint")) == 0
+}
