@@ -1,6 +1,7 @@
 // The pattern book: a fixed run of puzzles, from easy to hard, that's the same for everyone.
 import ./deduction { Effort }
 import ./generator { generate, puzzle_for }
+import ./grid { strips }
 import ./puzzle { Puzzle }
 import ./stencils { Scale, stencils_from }
 
@@ -28,7 +29,24 @@ pub fn Entry.next(self) -> Entry? {
   entries.get(at + 1)
 }
 
+// Generating a hard puzzle could keep a phone busy for seconds, so the book is written out. Each
+// line has an entry's name, its stencils and its strips, as `Entry.generated_line` gives them.
+const printed: Str = embed "book.txt"
+
 pub fn Entry.puzzle(self) -> Puzzle {
+  line = printed.lines().first_where(it => it.starts_with("{@name()} ")) else panic("it's printed")
+  words = line.words().list()
+  pinned = strips.filter(strip => words.has(strip.name()))
+  Puzzle.of(stencils_from(words[1]), pinned) else panic("the book has only sound puzzles")
+}
+
+pub fn Entry.generated_line(self) -> Text {
+  puzzle = @generated()
+  picture = puzzle.solution.map(is_kept => if is_kept { "#" } else { "." }).join("")
+  "{@name()} {picture} {puzzle.clues.map(clue => clue.name()).join(" ")}"
+}
+
+fn Entry.generated(self) -> Puzzle {
   seed = 1000 * Int(@level) + @number
   match @level {
     :warmup => puzzle_for(warmups[@number - 1]) else panic("no warm-up has a twin")

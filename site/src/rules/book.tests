@@ -41,3 +41,8 @@ test "the book's puzzles stay the same" {
   entry = Entry.named(name) else panic("it's in the book")
   expect entry.puzzle().clues.map(clue => "{clue.name()}={clue.count}").join(" ") == counts
 }
+
+test "the printed book is what the generator makes" {
+  set_time_limit(120s)
+  expect entries.map(entry => entry.generated_line()).join("\n") == printed.trim()
+}
