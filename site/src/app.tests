@@ -59,3 +59,8 @@ test "a puzzle from the foot of the book opens at the top of the page" {
   tab.click("Fiendish 12, new")
   expect tab.bounding_box(css(".masthead")).y == 0.0
 }
+
+test "clicking about at random breaks nothing" {
+  set_time_limit(120s)
+  open_tab(each("/", "/?play=fiendish-3", "/?show=studio")).run_random_steps(60)
+}

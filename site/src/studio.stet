@@ -36,9 +36,13 @@ fn cut_or_keep(move: Move) {
   @saved.set(Design { stencils: changed })
 }
 
-fn shuffle() {
+action shuffle() {
+  restart if running
+
+  before = copy @saved.value
   var rng = random.new(Random.bytes(8).load_le64(0))
   @saved.set(Design { stencils: random_stencils(edit rng) })
+  if await toasts.show_with_button("Shuffled.", "Undo") { @saved.set(before) }
 }
 
 action copy_link() {

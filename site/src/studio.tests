@@ -47,8 +47,10 @@ test "a link can't be made by hand for stencils that break the rules" {
     .is_visible("That link doesn’t lead to a puzzle")
 }
 
-test "Shuffle cuts a new lace" {
+test "Shuffle cuts a new lace, and can be undone" {
   tab = open_tab("/?show=studio")
   tab.click("Shuffle")
   expect stencil(tab) != "#########"
+  tab.click("Undo")
+  expect stencil(tab) == "#########"
 }

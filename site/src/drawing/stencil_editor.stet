@@ -83,7 +83,7 @@ view Stencil(
           on.pointerenter={if not event.touch { on.point(cell) }}
           on.pointerleave={on.point(none)}
           on.focus={@cursor = position}
-          on.keyup={on.point(cell)}
+          on.keyup={if event.key == "Tab" or event.key.starts_with("Arrow") { on.point(cell) }}
           on.blur={on.point(none)}
         >
           <CellFace position={position} mark={marks[cell]}/>

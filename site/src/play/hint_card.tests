@@ -48,3 +48,11 @@ test "double clicks don't give away more than was asked for" {
   expect tab.is_visible("Mark it")
   expect stencil(tab) == "?????????"
 }
+
+test "holding the hint key down asks only once" {
+  tab = open_tab("/")
+  tab.key_down("h")
+  for _ in 0..5 { tab.key_repeat("h") }
+  expect tab.is_visible("Show me")
+  expect stencil(tab) == "?????????"
+}

@@ -29,9 +29,11 @@ pub view Play(challenge: Challenge) {
   var pointed_part: Part? = none
   var listener = shortcuts.Listener()
 
-  fn run(command: Command) {
+  fn press(key: KeyEvent) {
+    command = @listener.press(key, @commands) else return
     match command {
-      :hint => @game.ask_for_hint()
+      // A key that's held down would give the whole puzzle away.
+      :hint => if not key.repeat { @game.ask_for_hint() }
       :undo => @game.step_back()
       :redo => @game.step_forward()
       :next_strip => @game.browse(1)
@@ -39,7 +41,7 @@ pub view Play(challenge: Challenge) {
     }
   }
 
-  <main class="bench" on.keydown={if @listener.press(event, @commands) is some(id) { run(id) }}>
+  <main class="bench" on.keydown={press(event)}>
     <div class="picture">
       <Lace
         marks={@game.marks}

@@ -80,3 +80,9 @@ test "only the right stencils solve the puzzle, and then a stray click doesn't s
   tab.click(cell(7))
   expect tab.count(css(".pin.met")) == 9
 }
+
+test "a right click cuts a cell at once" {
+  tab = open_tab("/")
+  tab.right_click(cell(1))
+  expect stencil(tab) == "?.???????"
+}

@@ -2,6 +2,7 @@ import ./book { entries }
 import ./grid { strips }
 import ./marks { blank, marks_of }
 import ./samples { pascal }
+import ./stencils { Stencils }
 
 expect shortfall([4], 6) == "exactly 4"
 expect shortfall([0, 2, 4], 6) == "at most 4"
@@ -47,4 +48,16 @@ test "a hint from two strips gives both of their parts in the argument" {
   expect hint.explanation()
     == "If the small stencil’s lower left cell were kept and A3 had its 3, B2 would have at most 1. "
       + "It has 2, so that cell is cut."
+}
+
+test "hints finish any handmade puzzle, even one that takes trial and error" (design: Stencils) {
+  set_time_limit(120s)
+  puzzle = generator.puzzle_for(design) else return
+  var marks = blank
+  while hint_for(puzzle, marks) is some(hint) {
+    expect hint.explanation().ends_with(if design[hint.cell] { "is kept." } else { "is cut." })
+    marks[hint.cell] = mark_for(hint.is_kept)
+  }
+
+  expect marks == marks_of(design)
 }
