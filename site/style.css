@@ -20,8 +20,9 @@
   --background: var(--pillow);
   --card: var(--panel);
   --popover: var(--panel);
-  --secondary: #32325e;
-  --accent: #3b3b6d;
+  --secondary: light-dark(#ececf8, #2e2e58);
+  --accent: light-dark(#ececf8, #333362);
+  --input: light-dark(#6c6c90, #9a9ac4);
   --border: var(--seam);
   --foreground: var(--thread);
   --font-size: 15px;

@@ -1,5 +1,5 @@
-import test_tabs { css, open_tab }
-import ./steps { cell, enter, stencil, tiles_in }
+import test_tabs { css, open_tab, wait }
+import ./steps { cell, enter, pin, stencil, tiles_in }
 
 with test_tabs
 
@@ -63,4 +63,26 @@ test "a puzzle from the foot of the book opens at the top of the page" {
 test "clicking about at random breaks nothing" {
   set_time_limit(120s)
   open_tab(each("/", "/?play=fiendish-3", "/?show=studio")).run_random_steps(60)
+}
+
+test "every screen fits a small phone" {
+  set_time_limit(120s)
+  tab = open_tab("/?play=gentle-1")
+  tab.resize(360, 640)
+  tab.click(pin("B14"))
+  tab.click("Split the 8")
+  expect not tab.overflows_horizontally(css(".strip-card"))
+  for link in ["Play", "Pattern book", "Studio", "How to play"] {
+    tab.click(link)
+    expect not tab.overflows_horizontally(css("html"))
+  }
+}
+
+test "on a phone, a hint is brought into view" {
+  tab = open_tab("/")
+  tab.resize(360, 560)
+  tab.click("Hint")
+  wait(1s)
+  card = tab.bounding_box(css(".hint"))
+  expect card.y + card.height < 561.0
 }

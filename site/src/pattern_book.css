@@ -27,7 +27,7 @@ a {
   display: grid;
   gap: 0.2rem;
   padding: 0.75rem 0.6rem 0.2rem;
-  border: 1px solid transparent;
+  border: 1px solid #2a2a52;
   border-radius: 14px;
   background: var(--panel);
   color: var(--muted-foreground);

@@ -78,7 +78,8 @@ pub view Studio() {
       />
       <section class="panel">
         <h3>"Cut a lace of your own"</h3>
-        <p>"Click a cell to cut it or put it back. This lace has {piece_product(@design)}."</p>
+        <p>"Click a cell to cut it or put it back, and watch it echo."</p>
+        <p>"This lace has {piece_product(@design)}."</p>
       </section>
       <Sharing/>
     </div>

@@ -36,3 +36,8 @@ text {
 .pin.lit circle { stroke: var(--focus); stroke-width: 7 }
 .pin:focus-visible circle { stroke: var(--middle); stroke-width: 8 }
 .pin.lit .shaft { stroke: var(--focus); stroke-width: 2.4 }
+
+@media (max-width: 32rem) {
+  circle { r: 17px }
+  text { font-size: 22px }
+}

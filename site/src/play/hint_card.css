@@ -8,3 +8,4 @@
 }
 
 .row { --gap: 0.25rem }
+.more { background: var(--hint); color: var(--pillow) }

@@ -4,13 +4,21 @@ import ../rules/hints { Hint }
 import ./session { sitting }
 
 pub view HintCard(hint: Hint, game: sitting) {
-  <section class="panel hint" aria-label="Advice">
+  // On a phone, the card appears below the foot of the screen.
+  task come_into_view {
+    restart on game.is_explained
+
+    await next_draw()
+    Window.scroll_into_view("advice")
+  }
+
+  <section id="advice" class="panel hint" aria-label="Advice">
     <p role="status">
       {if game.is_explained { hint.explanation() } else { hint.nudge() }}
     </p>
     <div class="row">
       // A double click would skip past the explanation, so its second click is ignored.
-      <button class="small" on.click={if event.click_count < 2 { game.ask_for_hint() }}>
+      <button class="small more" on.click={if event.click_count < 2 { game.ask_for_hint() }}>
         if game.is_explained { "Mark it" } else { "Show me" }
       </button>
       <button class="ghost icon small" aria-label="Close the hint" on.click={game.close_hint()}>

@@ -83,7 +83,7 @@ pub view Play(challenge: Challenge) {
           on.point={@pointed_part = value}
         />
       } else if not @game.is_solved {
-        <Legend on.browse={@game.browse(1)}/>
+        <Legend given={challenge.given} on.browse={@game.browse(1)}/>
       }
     </div>
   </main>

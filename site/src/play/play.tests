@@ -8,6 +8,7 @@ test "the first puzzle shows its counts, and gives two stencils" {
   expect tab.texts(css(".pin")) == ["1", "3", "1", "2", "20", "46", "2", "3", "18"]
   expect [0, 9, 18].map(first => stencil(tab, first: first))
     == ["?????????", "##.##.#.#", "######.##"]
+  expect tab.is_visible("To warm up, two are given. Find the large one.")
   expect tab.count(css(".tile")) == 729
   expect tab.count(css(".tile.nearly")) == 9 * 6 * 8
 }

@@ -6,10 +6,15 @@ import ../rules/stencils { piece_product }
 pub view SolvedCard(challenge: Challenge, hints: Int) {
   live help = if hints == 0 { "without a hint" } else { "with {hints.with_noun("hint", "hints")}" }
 
-  <section class="panel solved" aria-label="Result">
+  task come_into_view {
+    await next_draw()
+    Window.scroll_into_view("result")
+  }
+
+  <section id="result" class="panel solved" aria-label="Result">
     <h3 role="status">"Solved"</h3>
     <p>
-      "Your stencils leave {piece_product(challenge.puzzle.solution)}, and no others fit these counts. " "You found them {@help}."
+      "The lace has {piece_product(challenge.puzzle.solution)}, and no other stencils fit these counts. " "You found it {@help}."
     </p>
     <div class="row">
       if challenge.next is some(next) {

@@ -10,8 +10,8 @@ test "finding all three stencils dyes the lace, and leads on to the next puzzle"
   enter(tab, "#", first: 26)
   expect tab.count(css(".dyed .tile.sure")) == 252
   expect tab.texts(css(".solved p")) == [
-    "Your stencils leave 6 × 6 × 7 = 252 pieces, and no others fit these counts. "
-      + "You found them without a hint.",
+    "The lace has 6 × 6 × 7 = 252 pieces, and no other stencils fit these counts. "
+      + "You found it without a hint.",
   ]
   tab.click("On to Tricky 1")
   expect tab.texts(css("h2")) == ["Tricky 1"]
@@ -24,5 +24,5 @@ test "a split counts as one hint, and so do all the stages of a step" {
   tab.click("Split the 20")
   enter(tab, "?####.#.?")
   for _ in 0..8 { tab.press("h") }
-  expect tab.has_text(css(".solved"), "You found them with 3 hints.")
+  expect tab.has_text(css(".solved"), "You found it with 3 hints.")
 }

@@ -39,3 +39,8 @@ footer small { color: var(--muted-foreground); line-height: 1.3 }
 .factor .crossed { fill: var(--tint); stroke: var(--tint) }
 .factor .crossed.open { fill-opacity: 0.28 }
 .factor .crossed.cut { fill: var(--pillow); stroke-opacity: 0.45; stroke-dasharray: 2 2 }
+
+@media (max-width: 26rem) {
+  .parts li { grid-template-columns: repeat(3, 1fr auto) 3.5rem; font-size: 0.85rem }
+  .factor svg { width: 2.3rem }
+}
