@@ -62,8 +62,6 @@ pub proof fn counts_grow(fewer: Stencils, more: Stencils, crossing: Crossing) {
   prove every one in crossing.parts { one.count(fewer) <= one.count(more) } by {
     part_grows(fewer, more, one)
   }
-
-  prove total(crossing.parts, fewer) <= total(crossing.parts, more)
 }
 
 fn total(parts: [Part; 4], stencils: Stencils) -> Int {

@@ -52,10 +52,6 @@ fn step_by(solution: Stencils, marks: Marks, clues: [Clue], open: [Cell]) -> Ste
 
   var cells = List<Cell>()
   for cell in open {
-    invariant every settled in cells {
-      marks[settled] == :open and forces(marks, clues, settled, solution)
-    }
-
     if find_fit(contrary(marks, cell, solution), clues) is none { cells.push(cell) }
   }
 

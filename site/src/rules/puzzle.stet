@@ -39,6 +39,7 @@ pub fn find_rival(solution: Stencils, clues: [Clue]) -> Stencils? {
   // A rival has a first cell at which it differs, so try each cell as that one.
   var marks = blank
   for cell in 0..27 {
+    // The cells so far are marked as in the solution, and anything that fits has them that way.
     invariant every at in 0..27 {
       marks[at] == if at < cell { mark_for(solution[at]) } else { :open }
     }

@@ -143,6 +143,7 @@ proof fn part_grows(fewer: Stencils, more: Stencils, one: Part) {
   require is_within(fewer, more)
   claim one.count(fewer) <= one.count(more)
 
+  // None of the three factors shrinks, so their product doesn't.
   group_grows(fewer, more, one.large)
   group_grows(fewer, more, one.middle)
   group_grows(fewer, more, one.small)
