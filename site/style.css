@@ -20,9 +20,6 @@
   --background: var(--pillow);
   --card: var(--panel);
   --popover: var(--panel);
-  --secondary: light-dark(#ececf8, #2e2e58);
-  --accent: light-dark(#ececf8, #333362);
-  --input: light-dark(#6c6c90, #9a9ac4);
   --border: var(--seam);
   --foreground: var(--thread);
   --font-size: 15px;
@@ -36,6 +33,12 @@ body {
 }
 
 h1, h2, h3 { margin: 0; font-family: var(--font-heading); font-weight: 500 }
+
+:where(button, .button):where(:not(.primary, .ghost, .plain)) {
+  background: var(--seam);
+
+  &:where(:hover:not(:disabled)) { background: #414176 }
+}
 
 .scale-large { --tint: var(--large) }
 .scale-middle { --tint: var(--middle) }
