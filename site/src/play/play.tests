@@ -87,3 +87,20 @@ test "a right click cuts a cell at once" {
   tab.right_click(cell(1))
   expect stencil(tab) == "?.???????"
 }
+
+test "tiles, echoes and pins are drawn in their places" {
+  tab = open_tab("/?play=gentle-2")
+
+  // The left corners of all three stencils meet in the lace's bottom left tile.
+  corner_tile = "-260.0,451.9 -251.4,466.8 -268.6,466.8"
+  for number in [4, 13, 22] { tab.click(cell(number)) }
+  expect tab.attribute(css(".tile.sure"), "points") == corner_tile
+  for number in 9..18 {
+    tab.hover(cell(number))
+    expect (tab.attribute(css(".echo"), "d") else "").contains(corner_tile) == (number == 13)
+  }
+
+  // A1's pin stands to the left of the tip.
+  expect tab.attribute(css("[data-strip=A1] .shaft"), "points") == "-35.0,8.7 -5.0,8.7"
+  expect tab.attribute(css("[data-strip=A1] circle"), "cx") == "-35"
+}

@@ -56,3 +56,12 @@ test "the strips can be browsed in a ring, and put away" {
   tab.click(pin("C19"))
   expect tab.is_visible("Look along a strip")
 }
+
+test "each factor's picture picks out the cells that the strip crosses" {
+  tab = open_tab("/")
+  tab.click(pin("B2"))
+  expect ["large", "middle", "small"].map(scale => tab.count(css(".scale-{scale} .crossed")))
+    == [1, 1, 3]
+  expect tab.count(css(".scale-large .crossed.open:nth-child(9)")) == 1
+  expect tab.count(css(".scale-small .crossed.cut:nth-child(7)")) == 1
+}
