@@ -1,24 +1,22 @@
 // Where someone cuts a lace of their own, and turns it into a puzzle for a friend.
 import browser
 import icons { Icon }
-import json { Json }
 import random
 import storage
 import widgets/toasts
 import ./drawing/lace { Lace }
 import ./drawing/stencil_editor { Move, StencilEditor }
+import ./rules/design { Design }
 import ./rules/generator { random_stencils }
 import ./rules/grid { strips }
 import ./rules/lace_code
 import ./rules/marks { marks_of }
 import ./rules/puzzle { find_rival }
 import ./rules/search { Clue }
-import ./rules/stencils { Cell, Stencils, cells, is_empty, piece_product, scale_of, stencils_from }
+import ./rules/stencils { Cell, cells, piece_product, stencils_from }
 
-data Design { stencils: Stencils }
-Design is Json
-
-const first_design = Design { stencils: stencils_from("######### .###.###. ##.##.#.#") }
+const first_design =
+  Design.of(stencils_from("######### .###.###. ##.##.#.#")) else panic("no stencil is empty")
 
 live saved = storage.slot("design", first_design)
 live design = @saved.value.stencils
@@ -26,14 +24,11 @@ live name = lace_code.encode(@design)
 live twin = find_rival(@design, strips.map(strip => Clue(@design, strip)))
 
 fn cut_or_keep(move: Move) {
-  var changed = copy @design
-  changed[move.cell] = move.mark == :kept
-  if is_empty(changed, scale_of(move.cell)) {
+  if @saved.value.with_cell(move.cell, move.mark == :kept) is some(changed) {
+    @saved.set(changed)
+  } else {
     toasts.show("A stencil has to keep at least one cell.")
-    return
   }
-
-  @saved.set(Design { stencils: changed })
 }
 
 action shuffle() {
@@ -41,7 +36,7 @@ action shuffle() {
 
   before = copy @saved.value
   var rng = random.new(Random.bytes(8).load_le64(0))
-  @saved.set(Design { stencils: random_stencils(edit rng) })
+  @saved.set(Design.of(random_stencils(edit rng)) else panic("a shuffle cuts only a few cells"))
   if await toasts.show_with_button("Shuffled.", "Undo") { @saved.set(before) }
 }
 

@@ -1,3 +1,4 @@
+import json
 import test_tabs { css, open_tab }
 import ./steps { cell, enter, stencil }
 
@@ -53,4 +54,30 @@ test "Shuffle cuts a new lace, and can be undone" {
   expect stencil(tab) != "#########"
   tab.click("Undo")
   expect stencil(tab) == "#########"
+}
+
+test "a saved design with an empty stencil gives way to the first design" {
+  broken = stencils_from(
+    each(
+      "......... ......... .........",
+      "......... ######### #########",
+      "######### ......... #########",
+      "######### ######### .........",
+    )
+  )
+  tab = open_tab("/?show=studio")
+  tab.store(:local, "design", "\{\"stencils\": {json.encode(broken)}}")
+
+  // Without a reload, the page hears of it as another tab's save.
+  if each(false, true) { tab.reload() }
+  expect tab.is_visible("This lace has 9 × 6 × 6 = 324 pieces.")
+  expect tab.is_visible("Play it")
+}
+
+test "a saved design with one cell in each stencil is loaded" {
+  barest = stencils_from("..#...... .....#... .......#.")
+  tab = open_tab("/?show=studio")
+  tab.store(:local, "design", "\{\"stencils\": {json.encode(barest)}}")
+  tab.reload()
+  expect tab.is_visible("This lace has 1 × 1 × 1 = 1 piece.")
 }
