@@ -1,7 +1,17 @@
-import test_tabs { css, open_tab }
+import json
+import test_tabs { BrowserTab, css, open_tab }
+import ./rules/marks { Mark, marks_of }
+import ./rules/stencils { stencils_from }
 import ./steps { cell, enter, pin, stencil }
 
 with test_tabs
+
+// Writes a save as someone might by hand, with one record in it.
+fn save(tab: BrowserTab, name: Str, record: Record) {
+  var forged = Progress { latest: name }
+  forged.records[name] = record
+  tab.store(:local, "progress", json.encode(forged))
+}
 
 test "marks and split counts are still there after a reload" {
   tab = open_tab("/")
@@ -39,4 +49,19 @@ test "the puzzle can be played when nothing can be saved" {
   tab.set_storage_full(true)
   enter(tab, "#.")
   expect stencil(tab) == "#.???????"
+}
+
+test "saved marks can't change a given stencil, and the player's own marks are kept" {
+  // The middle stencil's upper center cell is given as cut.
+  var marks = marks_of(stencils_from("#####.#.# ##.##.#.# ######.##"))
+  marks[8] = :open
+  marks[11] = each(Mark.kept, Mark.open)
+  tab = open_tab("/")
+  save(tab, "warmup-1", Record { marks })
+
+  // Without a reload, the page hears of it as another tab's save.
+  if each(false, true) { tab.reload() }
+  expect [stencil(tab), stencil(tab, first: 9)] == ["#####.#.?", "##.##.#.#"]
+  for stage in ["Hint", "Show me", "Mark it"] { tab.click(stage) }
+  expect tab.is_visible("Solved")
 }

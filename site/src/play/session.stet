@@ -4,7 +4,7 @@ import ../progress
 import ../rules/challenge { Challenge }
 import ../rules/grid { Strip }
 import ../rules/hints { Hint, hint_for }
-import ../rules/marks { Bounds, Mark, Marks, mark_for }
+import ../rules/marks { Bounds, Mark, Marks, blank, mark_for }
 import ../rules/stencils { Cell }
 import ../rules/tally
 
@@ -15,7 +15,7 @@ pub helper sitting(challenge: Challenge) {
   var history = undo.History<Marks>.new()
 
   live record = progress.record_of(challenge.name)
-  pub live marks = @record.marks else challenge.first_marks()
+  pub live marks = challenge.with_givens(@record.marks else blank)
   pub live hints_taken = @record.hints + @record.splits.size
   pub live chosen_clue = challenge.puzzle.clues.first_where(clue => clue.strip() == @chosen)
 

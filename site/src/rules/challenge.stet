@@ -1,6 +1,7 @@
 // A puzzle as it's put to the player, with its name and any stencils that are given away.
 import ./book { Entry }
 import ./generator { puzzle_for }
+import ./hints { hint_for }
 import ./lace_code
 import ./marks { Marks, agrees, blank, mark_for }
 import ./puzzle { Puzzle }
@@ -36,10 +37,26 @@ pub fn Challenge.is_given(self, cell: Cell) -> Bool { @given.has(scale_of(cell))
 pub fn Challenge.first_marks(self) -> Marks {
   claim agrees(result, @puzzle.solution)
 
-  var marks = blank
-  for cell in 0..27 {
-    if @is_given(cell) { marks[cell] = mark_for(@puzzle.solution[cell]) }
+  @with_givens(blank)
+}
+
+// Saved marks may have been written by hand, so they have no say over a stencil that's given.
+pub fn Challenge.with_givens(self, marks: Marks) -> Marks {
+  claim every cell in 0..27 {
+    result[cell] == if @is_given(cell) { mark_for(@puzzle.solution[cell]) } else { marks[cell] }
   }
 
-  marks
+  var shown = copy marks
+  for cell in 0..27 {
+    if @is_given(cell) { shown[cell] = mark_for(@puzzle.solution[cell]) }
+  }
+
+  shown
+}
+
+// Whatever was saved, a hint is about a cell that the player is free to mark.
+pub proof fn hints_can_be_followed(challenge: Challenge, saved: Marks) {
+  claim if hint_for(challenge.puzzle, challenge.with_givens(saved)) is some(hint) {
+    not challenge.is_given(hint.cell)
+  }
 }
