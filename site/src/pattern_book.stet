@@ -3,8 +3,13 @@ import ./drawing/keepsake { Keepsake }
 import ./progress
 import ./rules/book { Entry, Level, entries }
 
+// A save may have been written by hand, so its lace only counts if it's the puzzle's own.
+fn is_found(entry: Entry) -> Bool {
+  progress.record_of(entry.name()).found is some(lace) and lace == entry.solution()
+}
+
 pub view PatternBook() {
-  live found = entries.count(entry => progress.record_of(entry.name()).found is not none)
+  live found = entries.count(entry => is_found(entry))
 
   <main class="book">
     <hgroup>
@@ -26,7 +31,8 @@ pub view PatternBook() {
 
 view Swatch(entry: Entry) {
   live record = progress.record_of(entry.name())
-  live state = if @record.found is not none {
+  live has_lace = is_found(entry)
+  live state = if @has_lace {
     "found"
   } else if @record.marks is not none {
     "begun"
@@ -35,8 +41,8 @@ view Swatch(entry: Entry) {
   }
 
   <a href="?play={entry.name()}" aria-label="{entry.title()}, {@state}" data-state={@state}>
-    if @record.found is some(stencils) {
-      <Keepsake stencils={stencils}/>
+    if @has_lace {
+      <Keepsake stencils={entry.solution()}/>
     } else {
       <svg class="uncut" viewBox="-31 -1 62 54" aria-hidden="true">
         <polygon points="0,0 30,52 -30,52"/>

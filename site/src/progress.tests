@@ -65,3 +65,17 @@ test "saved marks can't change a given stencil, and the player's own marks are k
   for stage in ["Hint", "Show me", "Mark it"] { tab.click(stage) }
   expect tab.is_visible("Solved")
 }
+
+test "the book shows a saved lace only if it's that puzzle's own" {
+  (picture, laces) = each(
+    ("#####.#.# ##.##.#.# ######.##", 1),
+    ("######### ##.##.#.# ######.##", 0),
+    ("......... ......... .........", 0),
+  )
+  tab = open_tab("/?show=book")
+  save(tab, "warmup-1", Record { found: stencils_from(picture) })
+  tab.reload()
+  expect tab.is_visible("{laces} of 39 laces found")
+  expect tab.count(css(".keepsake")) == laces
+  expect tab.is_visible("Warm-up 1, found") == (laces == 1)
+}

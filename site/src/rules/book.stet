@@ -3,7 +3,7 @@ import ./deduction { Effort }
 import ./generator { generate, puzzle_for }
 import ./grid { strips }
 import ./puzzle { Puzzle }
-import ./stencils { Scale, stencils_from }
+import ./stencils { Scale, Stencils, stencils_from }
 
 pub table Level | label: Str | size: Int | blurb: Str {
   warmup        | "Warm-up"  | 3         | "Two stencils are given. Find the third."
@@ -33,11 +33,17 @@ pub fn Entry.next(self) -> Entry? {
 // line has an entry's name, its stencils and its strips, as `Entry.generated_line` gives them.
 const printed: Str = embed "book.txt"
 
-pub fn Entry.puzzle(self) -> Puzzle {
+fn Entry.words(self) -> List<Str> {
   line = printed.lines().first_where(it => it.starts_with("{@name()} ")) else panic("it's printed")
-  words = line.words().list()
+  line.words().list()
+}
+
+pub fn Entry.solution(self) -> Stencils { stencils_from(@words()[1]) }
+
+pub fn Entry.puzzle(self) -> Puzzle {
+  words = @words()
   pinned = strips.filter(strip => words.has(strip.name()))
-  Puzzle.of(stencils_from(words[1]), pinned) else panic("the book has only sound puzzles")
+  Puzzle.of(@solution(), pinned) else panic("the book has only sound puzzles")
 }
 
 pub fn Entry.generated_line(self) -> Text {
