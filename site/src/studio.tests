@@ -32,6 +32,18 @@ test "a friend who opens the link gets a puzzle whose answer is the design" {
   expect friend.is_visible("Solved")
 }
 
+// The page runs as JavaScript, and scrambling this lace takes a product that's over 2^53.
+test "the page reads and writes the link to the lace with every cell kept" {
+  tab = open_tab("/?play=lace-30e435d")
+  enter(tab, "######### ######### #########")
+  expect tab.is_visible("Solved")
+
+  tab.click("Studio")
+  for number in [9, 13, 17, 20, 23, 25] { tab.click(cell(number)) }
+  tab.click("Copy the link")
+  expect (tab.copied() else "").ends_with("?play=lace-30e435d")
+}
+
 test "a lace with a twin isn't offered as a puzzle, and the cells in doubt are outlined" {
   tab = open_tab("/?show=studio")
   expect tab.is_visible("Play it")

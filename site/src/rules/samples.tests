@@ -1,6 +1,7 @@
 // Stencils and clues for the other tests to share.
 import ./counting { Crossing }
 import ./grid { Row, Strip }
+import ./puzzle { Puzzle }
 import ./search { Clue }
 import ./stencils { stencils_from }
 
@@ -12,4 +13,8 @@ pub const uneven = stencils_from("###.###.# #.##.#### ###.####.")
 
 pub fn top_row(row: Row, count: Int) -> Clue {
   Clue { crossing: Crossing(Strip { corner: :top, row }), count }
+}
+
+pub fn counts_of(puzzle: Puzzle) -> Text {
+  puzzle.clues.map(clue => "{clue.name()}={clue.count}").join(" ")
 }

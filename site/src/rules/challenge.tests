@@ -1,0 +1,29 @@
+import ./samples { counts_of }
+import ./stencils { stencils_from }
+
+// A link holds only the stencils, so a change to the generator could give two friends different
+// counts, or change them under someone's saved marks.
+test "a link that's been sent goes on opening the same puzzle" {
+  (name, picture, counts) = each(
+    ("lace-30e435d", "######### ######### #########", "A3=5 A7=13 A16=31 A22=43 B2=3 C8=15 C10=19"),
+    (
+      "lace-3bb20c5",
+      "###.###.# #.##.#### ###.####.",
+      "A1=1 A3=4 A7=10 A16=14 A22=20 B1=0 B2=2 B12=5 B27=15 C8=15",
+    ),
+    (
+      "lace-50a9d5d",
+      "######### .###.###. ##.##.#.#",
+      "A16=14 A23=30 A24=31 B8=6 B12=7 B27=15 C4=5 C5=6 C19=10 C21=14",
+    ),
+    (
+      "lace-4d092f1",
+      "##.##.#.# ##.##.#.# ##.##.#.#",
+      "A1=1 A3=3 A6=6 A7=3 B1=1 B2=2 B27=27 C1=1 C2=2 C5=4 C10=2 C19=3",
+    ),
+  )
+  challenge = Challenge.named(name) else panic("it has no twin")
+  expect challenge.puzzle.solution == stencils_from(picture)
+  expect counts_of(challenge.puzzle) == counts
+  expect challenge.first_marks() == blank
+}
