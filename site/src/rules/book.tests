@@ -1,5 +1,6 @@
 import ./deduction { clues_needed }
 import ./grid { tiles }
+import ./samples { counts_of }
 import ./stencils { remains }
 
 test "entries are found by name, and follow on from level to level" {
@@ -30,16 +31,13 @@ test "each puzzle has true counts, and is as hard as its level says" {
   expect solved_by == [entry.level is :warmup | :gentle, entry.level != :fiendish, true]
 }
 
-// Saved marks belong to these very puzzles, so a change to the generator mustn't change them.
+// Each puzzle's counts as players have seen them, which fix its stencils too. Saved marks belong to
+// these very puzzles, so this file is never generated again. A new puzzle gets a new line.
+const published: Str = embed "published.txt"
+
 test "the book's puzzles stay the same" {
-  (name, counts) = each(
-    ("warmup-1", "A1=1 A2=3 B1=1 B2=2 B15=20 B27=46 C2=2 C7=3 C19=18"),
-    ("gentle-1", "A3=3 A8=15 A10=2 B2=2 B11=4 B14=8 B19=10 C2=3 C6=4 C19=3 C27=21"),
-    ("tricky-12", "A4=0 A14=12 A16=8 A25=20 B2=2 B8=10 B10=16 B15=0 B17=22 C12=11"),
-    ("fiendish-11", "A9=0 A27=26 B26=7 C1=0 C4=2 C5=2 C6=8 C27=26"),
-  )
-  entry = Entry.named(name) else panic("it's in the book")
-  expect entry.puzzle().clues.map(clue => "{clue.name()}={clue.count}").join(" ") == counts
+  expect entries.map(entry => "{entry.name()} {counts_of(entry.puzzle())}").join("\n")
+    == published.trim()
 }
 
 test "the printed book is what the generator makes" {
