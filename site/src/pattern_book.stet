@@ -32,13 +32,7 @@ pub view PatternBook() {
 view Swatch(entry: Entry) {
   live record = progress.record_of(entry.name())
   live has_lace = is_found(entry)
-  live state = if @has_lace {
-    "found"
-  } else if @record.marks is not none {
-    "begun"
-  } else {
-    "new"
-  }
+  live state = if @has_lace { "found" } else if @record.marks is not none { "begun" } else { "new" }
 
   <a href="?play={entry.name()}" aria-label="{entry.title()}, {@state}" data-state={@state}>
     if @has_lace {

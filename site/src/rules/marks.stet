@@ -50,13 +50,19 @@ pub fn Bounds.is_open(self, cell: Cell) -> Bool { @least[cell] != @most[cell] }
 pub type Thread = gone | faint | likely | nearly | sure
 
 pub fn thread_of(marks: Marks, tile: Tile) -> Thread {
-  claim every stencils: Stencils {
-    if agrees(marks, stencils) {
-      result != if remains(stencils, tile) { :gone } else { :sure }
-    }
+  // A tile is sure or gone just when every way of finishing the marks leaves it so.
+  claim (result == :sure) == every stencils: Stencils {
+    if agrees(marks, stencils) { remains(stencils, tile) }
+  }
+
+  claim (result == :gone) == every stencils: Stencils {
+    if agrees(marks, stencils) { not remains(stencils, tile) }
   }
 
   claim marks.has(:open) or result is :gone | :sure
+
+  // Two of those ways are to cut every open cell, and to keep them all.
+  prove agrees(marks, Bounds(marks).least) and agrees(marks, Bounds(marks).most)
 
   own = [
     marks[cell_at(:large, tile.large)],

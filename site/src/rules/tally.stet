@@ -1,5 +1,6 @@
 // How the player's marks measure up to the counts.
 import ./counting { Part, counts_grow, kept_among }
+import ./grid { Strip }
 import ./marks { Bounds, Marks, agrees, mark_for, marks_of }
 import ./puzzle { Puzzle }
 import ./search { Clue, fits }
@@ -12,12 +13,22 @@ pub fn Span.text(self) -> Text {
   if @least == @most { "{@least}" } else { "{@least}–{@most}" }
 }
 
+// Some way of finishing the marks leaves this many pieces in the strip.
+spec fn can_have(marks: Marks, strip: Strip, count: Int) -> Bool {
+  any stencils: Stencils {
+    agrees(marks, stencils) and pieces_in(stencils, strip) == count
+  }
+}
+
 pub fn span_of(clue: Clue, marks: Marks) -> Span {
   claim every stencils: Stencils {
     if agrees(marks, stencils) {
       result.least <= pieces_in(stencils, clue.strip()) <= result.most
     }
   }
+
+  // Both ends can be reached, so no narrower range would do.
+  claim can_have(marks, clue.strip(), result.least) and can_have(marks, clue.strip(), result.most)
 
   bounds = Bounds(marks)
   prove every stencils: Stencils {
@@ -49,6 +60,19 @@ pub fn standing_of(clue: Clue, marks: Marks) -> Standing {
     }
   }
 
+  // It's given a verdict just when every way of finishing the marks would have that verdict.
+  claim (result == :met) == every stencils: Stencils {
+    if agrees(marks, stencils) { pieces_in(stencils, clue.strip()) == clue.count }
+  }
+
+  claim (result == :over) == every stencils: Stencils {
+    if agrees(marks, stencils) { pieces_in(stencils, clue.strip()) > clue.count }
+  }
+
+  claim (result == :under) == every stencils: Stencils {
+    if agrees(marks, stencils) { pieces_in(stencils, clue.strip()) < clue.count }
+  }
+
   span = span_of(clue, marks)
   if span.least > clue.count { return :over }
   if span.most < clue.count { return :under }
@@ -67,11 +91,21 @@ pub fn is_solved(puzzle: Puzzle, marks: Marks) -> Bool {
 }
 
 pub fn factor_span(cells: [Cell], marks: Marks) -> Span {
+  claim result.least == cells.count(cell => marks[cell] == :kept)
+  claim result.most == cells.count(cell => marks[cell] != :cut)
+
   bounds = Bounds(marks)
   Span { least: kept_among(bounds.least, cells), most: kept_among(bounds.most, cells) }
 }
 
 pub fn part_span(one: Part, marks: Marks) -> Span {
+  // It's the product of the three factors that are shown beside it.
+  spec large = factor_span(one.cells(:large), marks)
+  spec middle = factor_span(one.cells(:middle), marks)
+  spec small = factor_span(one.cells(:small), marks)
+  claim result.least == large.least * middle.least * small.least
+  claim result.most == large.most * middle.most * small.most
+
   bounds = Bounds(marks)
   Span { least: one.count(bounds.least), most: one.count(bounds.most) }
 }
