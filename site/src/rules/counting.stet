@@ -1,9 +1,10 @@
 // Counting a strip without visiting its tiles. The count is a sum of four parts, each of which is a
 // product of one small number from each stencil. The solver and the hints both rest on this.
 import ./grid { Band, Corner, Position, Strip, Tile, band, points_down, positions, turned }
-import ./stencils { Cell, Scale, Stencils, cell_at, is_piece, is_within, pieces_in }
+import ./stencils { Cell, Scale, Stencils, cell_at, is_piece, is_within, pieces_in, remains }
 
 part lemmas/counting
+part lemmas/parts
 
 // Some of the cells of one stencil.
 pub type Group = List<Cell> where it.size <= 9
@@ -25,6 +26,22 @@ pub fn Part.holds(self, tile: Tile) -> Bool {
     and @small.has(cell_at(:small, tile.small))
 }
 
+// What a part's count means: of all 729 tiles, how many lie in the part and remain.
+pub spec fn pieces_in_part(stencils: Stencils, one: Part) -> Int {
+  opaque
+  positions.sum(
+    large => positions.sum(middle => positions.count(small => is_piece_of(stencils, one, Tile {
+      large,
+      middle,
+      small,
+    })))
+  )
+}
+
+spec fn is_piece_of(stencils: Stencils, one: Part, tile: Tile) -> Bool {
+  one.holds(tile) and remains(stencils, tile)
+}
+
 pub fn kept_among(stencils: Stencils, cells: [Cell]) -> Int { cells.count(cell => stencils[cell]) }
 
 pub fn Part.count(self, stencils: Stencils) -> Int {
@@ -36,6 +53,7 @@ pub fn Part.count(self, stencils: Stencils) -> Int {
 pub type Crossing { pub readonly strip: Strip, pub readonly parts: [Part; 4] }
   // Whatever the stencils are, the parts add up to the pieces in the strip.
   claim every stencils: Stencils { total(@parts, stencils) == pieces_in(stencils, @strip) }
+  claim identical(@parts, parts_of(@strip))
 
 pub fn Crossing.new(strip: Strip) -> Crossing {
   claim result.strip == strip
@@ -52,6 +70,26 @@ pub fn Crossing.count(self, stencils: Stencils) -> Int {
   claim result == pieces_in(stencils, @strip)
 
   total(@parts, stencils)
+}
+
+// Each part's product is the number of pieces in that part.
+pub proof fn parts_count_their_own(crossing: Crossing, stencils: Stencils) {
+  claim every one in crossing.parts { one.count(stencils) == pieces_in_part(stencils, one) }
+
+  part_counts_its_own(stencils, crossing.strip, false, false)
+  part_counts_its_own(stencils, crossing.strip, false, true)
+  part_counts_its_own(stencils, crossing.strip, true, false)
+  part_counts_its_own(stencils, crossing.strip, true, true)
+}
+
+// Each tile of the strip is in one part, and no other tile is in any.
+pub proof fn parts_divide_strip(crossing: Crossing, tile: Tile) {
+  claim crossing.parts.count(one => one.holds(tile)) == Int(crossing.strip.holds(tile))
+
+  part_holds(crossing.strip, false, false, tile)
+  part_holds(crossing.strip, false, true, tile)
+  part_holds(crossing.strip, true, false, tile)
+  part_holds(crossing.strip, true, true, tile)
 }
 
 // Keeping more cells never makes a count smaller.

@@ -1,6 +1,8 @@
 // How the player's marks measure up to the counts.
-import ./counting { Part, counts_grow, kept_among }
-import ./grid { Strip }
+import ./counting {
+  Part, counts_grow, kept_among, parts_count_their_own, parts_divide_strip, pieces_in_part,
+}
+import ./grid { Strip, Tile }
 import ./marks { Bounds, Marks, agrees, mark_for, marks_of }
 import ./puzzle { Puzzle }
 import ./search { Clue, fits }
@@ -116,14 +118,31 @@ pub data Share { part: Part, pieces: Int }
 // Breaks a count into its parts, leaving out those that have no tiles.
 pub fn shares_of(clue: Clue, solution: Stencils) -> List<Share> {
   claim result.sum(share => share.pieces) == pieces_in(solution, clue.strip())
+  claim every share in result { share.pieces == pieces_in_part(solution, share.part) }
+
+  // Each tile of the strip is in one share, and no other tile is in any.
+  claim every tile: Tile {
+    result.count(share => share.part.holds(tile)) == Int(clue.strip().holds(tile))
+  }
 
   var shares = List<Share>()
   parts = clue.crossing.parts
+  proof parts_count_their_own(clue.crossing, solution)
   for at, one in parts {
     invariant shares.sum(share => share.pieces) == parts[..at].sum(it => it.count(solution))
+    invariant every share in shares { share.pieces == pieces_in_part(solution, share.part) }
+    invariant every tile: Tile {
+      shares.count(share => share.part.holds(tile)) == parts[..at].count(it => it.holds(tile))
+    }
 
     if one.large.is_empty() or one.middle.is_empty() { continue }
     shares.push(Share { part: one, pieces: one.count(solution) })
+  }
+
+  prove every tile: Tile {
+    parts.count(it => it.holds(tile)) == Int(clue.strip().holds(tile))
+  } by {
+    parts_divide_strip(clue.crossing, tile)
   }
 
   shares

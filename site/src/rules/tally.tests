@@ -1,5 +1,6 @@
+import ./grid { strips, tiles }
 import ./marks { blank }
-import ./samples { top_row }
+import ./samples { top_row, uneven }
 
 test "a strip's span narrows as its cells are marked" {
   var marks = blank
@@ -12,4 +13,12 @@ test "a strip's span narrows as its cells are marked" {
   marks[21] = :kept
   expect span_of(top_row(1, 2), marks).text() == "2"
   expect standing_of(top_row(1, 2), marks) == :met
+}
+
+test "a split has no row without tiles" {
+  for strip in strips {
+    for share in shares_of(Clue(uneven, strip), uneven) {
+      expect tiles.any(tile => share.part.holds(tile))
+    }
+  }
 }
