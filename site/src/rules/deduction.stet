@@ -22,9 +22,14 @@ pub spec fn is_sound(step: Step, marks: Marks, solution: Stencils) -> Bool {
   }
 }
 
+pub spec fn is_one_or_two_of(chosen: [Clue], clues: [Clue]) -> Bool {
+  1 <= chosen.size <= 2 and every clue in chosen { clues.has(clue) }
+}
+
 // Finds the first clue that settles something, or failing that, the first pair.
 pub fn next_step(solution: Stencils, marks: Marks, clues: [Clue], effort: Effort) -> Step? {
   claim if result is some(step) { is_sound(step, marks, solution) }
+  claim if result is some(step) { is_one_or_two_of(step.clues, clues) }
 
   bounds = Bounds(marks)
   open = clues.map(clue => clue.open_cells(bounds))
@@ -48,7 +53,7 @@ pub fn next_step(solution: Stencils, marks: Marks, clues: [Clue], effort: Effort
 
 fn step_by(solution: Stencils, marks: Marks, clues: [Clue], open: [Cell]) -> Step? {
   require every cell in open { marks[cell] == :open }
-  claim if result is some(step) { is_sound(step, marks, solution) }
+  claim if result is some(step) { is_sound(step, marks, solution) and step.clues == clues }
 
   var cells = List<Cell>()
   for cell in open {
@@ -61,6 +66,8 @@ fn step_by(solution: Stencils, marks: Marks, clues: [Clue], open: [Cell]) -> Ste
 
 // The marks, supposing that one cell were the opposite of what it is.
 pub fn contrary(marks: Marks, cell: Cell, solution: Stencils) -> Marks {
+  claim result == marks.with_item_at(cell, if solution[cell] { :cut } else { :kept })
+
   var supposed = copy marks
   supposed[cell] = mark_for(not solution[cell])
   supposed

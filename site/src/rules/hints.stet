@@ -1,11 +1,12 @@
 // Hints: the next cell to mark, and the reason for it.
-import ./deduction { contrary, forces, next_step }
+import ./deduction { contrary, forces, is_one_or_two_of, next_step }
 import ./generator
 import ./grid { position_name }
 import ./marks { Bounds, Marks, agrees, mark_for }
 import ./puzzle { Puzzle }
-import ./search { Clue, find_fit }
-import ./stencils { Cell, position_of, scale_of }
+import ./search { Clue, find_fit, fits }
+import ./stencils { Cell, Stencils, pieces_in, position_of, scale_of }
+import ./tally { span_of }
 
 pub type Reason =
   | mistake
@@ -25,9 +26,21 @@ pub fn hint_for(puzzle: Puzzle, marks: Marks) -> Hint? {
   // It never reasons from a wrong mark, or blames a player who has made none.
   claim if result is some(hint) { (hint.reason is :mistake) != agrees(marks, puzzle.solution) }
 
-  // The strips that it names are enough to settle its cell.
+  // It names one or two of the puzzle's own counts, and they're enough to settle its cell.
   claim if result is some(hint) and hint.reason is :forced(clues, _) {
-    forces(marks, clues, hint.cell, puzzle.solution)
+    is_one_or_two_of(clues, puzzle.clues) and forces(marks, clues, hint.cell, puzzle.solution)
+  }
+
+  // It lists just the counts that the last strip could have with the cell the other way.
+  claim if result is some(hint) and hint.reason is :forced(clues, otherwise) {
+    every count: Int {
+      otherwise.has(count) == could_have(contrary(marks, hint.cell, puzzle.solution), clues, count)
+    }
+  }
+
+  // The count on that strip's pin isn't among them, or the argument would show nothing.
+  claim if result is some(hint) and hint.reason is :forced(clues, otherwise) {
+    not otherwise.has(clues[clues.size - 1].count)
   }
 
   solution = puzzle.solution
@@ -48,17 +61,40 @@ pub fn hint_for(puzzle: Puzzle, marks: Marks) -> Hint? {
   Hint { cell, is_kept: solution[cell], reason: :forced(step.clues, otherwise) }
 }
 
-// The counts that the last clue's strip could have, while any clue before it is met.
+// Some way of finishing the marks gives the last clue's strip this count, and meets any before it.
+spec fn could_have(marks: Marks, clues: [Clue], count: Int) -> Bool {
+  last = clues.last() else return false
+  any stencils: Stencils {
+    agrees(marks, stencils)
+      and fits(stencils, clues[..clues.size - 1])
+      and pieces_in(stencils, last.strip()) == count
+  }
+}
+
 fn possible_counts(marks: Marks, clues: [Clue]) -> List<Int> {
-  var supposed: List<Clue> = copy clues
+  require clues.size > 0
+  claim every count: Int { result.has(count) == could_have(marks, clues, count) }
+
   var counts = List<Int>()
-  last = clues.size - 1
-  for count in 0..=2 * clues[last].strip().row + 1 {
-    supposed[last].count = count
-    if find_fit(marks, supposed) is not none { counts.push(count) }
+  span = span_of(clues[clues.size - 1], marks)
+  for count in span.least..=span.most {
+    invariant every tried: Int {
+      counts.has(tried) == (tried < count and could_have(marks, clues, tried))
+    }
+
+    if is_possible(marks, clues, count) { counts.push(count) }
   }
 
   counts
+}
+
+fn is_possible(marks: Marks, clues: [Clue], count: Int) -> Bool {
+  require clues.size > 0
+  claim result == could_have(marks, clues, count)
+
+  var supposed: List<Clue> = copy clues
+  supposed[clues.size - 1].count = count
+  find_fit(marks, supposed) is not none
 }
 
 pub fn Hint.clues(self) -> List<Clue> {
