@@ -120,20 +120,49 @@ pub fn Hint.explanation(self) -> Text {
     :forced(clues, otherwise) => {
       last = clues[clues.size - 1]
       also = if clues.size > 1 { " and {clues[0].name()} had its {clues[0].count}" } else { "" }
-      "If the {name} were {wrong}{also}, {last.name()} would have {shortfall(otherwise, last.count)}. "
+      instead = shortfall(otherwise, last.count).text()
+      "If the {name} were {wrong}{also}, {last.name()} would have {instead}. "
         + "It has {last.count}, so that cell is {right}."
     }
   }
 }
 
-// Describes some counts, which are in order, by how they miss the one that's wanted.
-fn shortfall(counts: [Int], wanted: Int) -> Text {
-  if counts is [only] { return "exactly {only}" }
-  match (counts.last_where(count => count < wanted), counts.first_where(count => count > wanted)) {
-    (some(0), some(above)) => "either 0 or at least {above}"
-    (some(below), some(above)) => "either at most {below} or at least {above}"
-    (some(below), none) => "at most {below}"
-    (none, some(above)) => "at least {above}"
-    (none, none) => panic("a pair of strips is only used when neither is enough alone")
+// How a hint's sentence sums up the counts that a strip could have.
+type Shortfall = exactly(Int) | at_most(Int) | at_least(Int) | outside(below: Int, above: Int)
+
+spec fn allows(summary: Shortfall, count: Int) -> Bool {
+  match summary {
+    :exactly(only) => count == only
+    :at_most(below) => count <= below
+    :at_least(above) => count >= above
+    :outside(below, above) => count <= below or count >= above
+  }
+}
+
+fn Shortfall.text(self) -> Text {
+  match self {
+    :exactly(only) => "exactly {only}"
+    :at_most(below) => "at most {below}"
+    :at_least(above) => "at least {above}"
+    :outside(0, above) => "either 0 or at least {above}"
+    :outside(below, above) => "either at most {below} or at least {above}"
+  }
+}
+
+// Describes some counts by how they miss the one that's wanted.
+fn shortfall(counts: [Int], wanted: Int) -> Shortfall {
+  require counts.size > 0 and not counts.has(wanted)
+  claim every count in counts { allows(result, count) }
+  claim not allows(result, wanted)
+
+  if counts is [only] { return :exactly(only) }
+  match (
+    counts.filter(count => count < wanted).max(),
+    counts.filter(count => count > wanted).min(),
+  ) {
+    (some(below), some(above)) => :outside(below, above)
+    (some(below), none) => :at_most(below)
+    (none, some(above)) => :at_least(above)
+    (none, none) => panic("there's a count, and it isn't the one that's wanted")
   }
 }

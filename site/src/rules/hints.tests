@@ -4,11 +4,11 @@ import ./marks { blank, marks_of }
 import ./samples { pascal }
 import ./stencils { Stencils }
 
-expect shortfall([4], 6) == "exactly 4"
-expect shortfall([0, 2, 4], 6) == "at most 4"
-expect shortfall([8, 12], 6) == "at least 8"
-expect shortfall([0, 8, 12], 6) == "either 0 or at least 8"
-expect shortfall([0, 4, 8, 12], 6) == "either at most 4 or at least 8"
+expect shortfall([4], 6).text() == "exactly 4"
+expect shortfall([0, 2, 4], 6).text() == "at most 4"
+expect shortfall([8, 12], 6).text() == "at least 8"
+expect shortfall([0, 8, 12], 6).text() == "either 0 or at least 8"
+expect shortfall([0, 4, 8, 12], 6).text() == "either at most 4 or at least 8"
 
 test "hints reason their way through every puzzle in the book, from its own counts" {
   puzzle = entries[each(0..39)].puzzle()
