@@ -1,9 +1,11 @@
 // Looks for stencils that fit some counts. It never misses any, so when it finds none, that's a
 // proof that there are none. Both a puzzle's uniqueness and its hints are established that way.
-import ./counting { Crossing, counts_grow }
+import ./counting { Crossing, Part, counts_grow, kept_among, part_grows }
 import ./grid { Strip }
 import ./marks { Bounds, Marks, agrees }
 import ./stencils { Cell, Scale, Stencils, is_within, pieces_in }
+
+part lemmas/search
 
 // A strip, and how many pieces remain along it.
 pub data Clue { crossing: Crossing, count: Int }
@@ -28,21 +30,65 @@ pub fn Clue.is_in_reach(self, bounds: Bounds) -> Bool {
   @crossing.count(bounds.least) <= @count <= @crossing.count(bounds.most)
 }
 
+spec fn has_open(found: [Cell], cells: [Cell], bounds: Bounds) -> Bool {
+  every cell in cells { found.has(cell) or not bounds.is_open(cell) }
+}
+
+// A part that can't have any pieces has no cell that matters.
+spec fn has_all_open(found: [Cell], one: Part, bounds: Bounds) -> Bool {
+  one.count(bounds.most) == 0
+    or (has_open(found, one.large, bounds)
+      and has_open(found, one.middle, bounds)
+      and has_open(found, one.small, bounds))
+}
+
 // The undecided cells that could still change the strip's count.
 pub fn Clue.open_cells(self, bounds: Bounds) -> List<Cell> {
   claim every cell in result { bounds.is_open(cell) }
+  claim every one in @crossing.parts { has_all_open(result, one, bounds) }
+  claim never panics
 
   var found = List<Cell>()
-  for one in @crossing.parts {
+  for done, one in @crossing.parts {
+    invariant found.size <= 27 * done
+    invariant every earlier in @crossing.parts[..done] { has_all_open(found, earlier, bounds) }
+
     if one.count(bounds.most) == 0 { continue }
-    for scale in Scale.all {
-      for cell in one.cells(scale) {
-        if bounds.is_open(cell) and not found.has(cell) { found.push(cell) }
-      }
-    }
+    add_open(edit found, one.large, bounds)
+    add_open(edit found, one.middle, bounds)
+    add_open(edit found, one.small, bounds)
   }
 
   found
+}
+
+fn add_open(edit found: List<Cell>, cells: [Cell], bounds: Bounds) {
+  claim every cell: Cell {
+    found.has(cell) == ((old found).has(cell) or (cells.has(cell) and bounds.is_open(cell)))
+  }
+
+  claim found.size <= old found.size + cells.size
+
+  for cell in cells {
+    if bounds.is_open(cell) and not found.has(cell) { found.push(cell) }
+  }
+}
+
+// Two ways of finishing the marks give a strip the same count, unless one of its open cells
+// differs.
+pub proof fn only_open_cells_matter(clue: Clue, marks: Marks, a: Stencils, b: Stencils) {
+  require agrees(marks, a) and agrees(marks, b)
+  claim if every cell in clue.open_cells(Bounds(marks)) { a[cell] == b[cell] } {
+    pieces_in(a, clue.strip()) == pieces_in(b, clue.strip())
+  }
+
+  bounds = Bounds(marks)
+  open = clue.open_cells(bounds)
+  if every cell in open { a[cell] == b[cell] } {
+    prove every one in clue.crossing.parts { one.count(a) == one.count(b) } by {
+      part_is_settled(one, marks, open, a, b)
+    }
+  }
 }
 
 // Returns stencils that agree with the marks and fit every clue, if there are any.
@@ -51,6 +97,10 @@ pub fn find_fit(marks: Marks, clues: [Clue]) -> Stencils? {
   claim if result is none {
     every stencils: Stencils { not (agrees(marks, stencils) and fits(stencils, clues)) }
   }
+
+  claim terminates
+  claim never panics except ["deep recursion"]
+  decreases marks.count(mark => mark == :open)
 
   bounds = Bounds(marks)
   for clue in clues {
@@ -68,6 +118,12 @@ pub fn find_fit(marks: Marks, clues: [Clue]) -> Stencils? {
 
   if clues.all(clue => clue.crossing.count(bounds.least) == clue.count) { return bounds.least }
 
+  prove every clue in clues {
+    clue.crossing.count(bounds.least) == clue.count or not clue.open_cells(bounds).is_empty()
+  } by {
+    settled_without_open_cells(clue, marks)
+  }
+
   cell = cell_to_try(bounds, clues)
   var trial = copy marks
   trial[cell] = :kept
@@ -78,7 +134,9 @@ pub fn find_fit(marks: Marks, clues: [Clue]) -> Stencils? {
 
 // Working on the clue that's nearest to being settled shows up a dead end soonest.
 fn cell_to_try(bounds: Bounds, clues: [Clue]) -> Cell {
+  proved require any clue in clues { not clue.open_cells(bounds).is_empty() }
   claim bounds.is_open(result)
+  claim never panics
 
   unsettled = clues.map(clue => clue.open_cells(bounds)).filter(open => not open.is_empty())
   fewest =

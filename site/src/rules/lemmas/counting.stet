@@ -139,7 +139,7 @@ proof fn group_grows(fewer: Stencils, more: Stencils, cells: [Cell]) {
   claim kept_among(fewer, cells) <= kept_among(more, cells)
 }
 
-proof fn part_grows(fewer: Stencils, more: Stencils, one: Part) {
+pub proof fn part_grows(fewer: Stencils, more: Stencils, one: Part) {
   require is_within(fewer, more)
   claim one.count(fewer) <= one.count(more)
 
