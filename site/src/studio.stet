@@ -8,11 +8,9 @@ import ./drawing/lace { Lace }
 import ./drawing/stencil_editor { Move, StencilEditor }
 import ./rules/design { Design }
 import ./rules/generator { random_stencils }
-import ./rules/grid { strips }
 import ./rules/lace_code
 import ./rules/marks { marks_of }
-import ./rules/puzzle { find_rival }
-import ./rules/search { Clue }
+import ./rules/puzzle { find_twin }
 import ./rules/stencils { Cell, cells, piece_product, stencils_from }
 
 const first_design =
@@ -21,7 +19,7 @@ const first_design =
 live saved = storage.slot("design", first_design)
 live design = @saved.value.stencils
 live name = lace_code.encode(@design)
-live twin = find_rival(@design, strips.map(strip => Clue(@design, strip)))
+live twin = find_twin(@design)
 
 fn cut_or_keep(move: Move) {
   if @saved.value.with_cell(move.cell, move.mark == :kept) is some(changed) {

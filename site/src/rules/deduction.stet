@@ -75,12 +75,18 @@ pub fn contrary(marks: Marks, cell: Cell, solution: Stencils) -> Marks {
 
 // Solves from nothing, and returns the clues that it took. It's none if the solver gets stuck.
 pub fn clues_needed(solution: Stencils, clues: [Clue], effort: Effort) -> List<Clue>? {
+  claim if result is some(needed) {
+    every clue in needed { clues.has(clue) }
+  }
+
   var marks = blank
 
   // A clue moves to the front once it's used, so that a new one is only taken up as a last resort.
   var ordered: List<Clue> = copy clues
   var used = 0
   while marks.has(:open) {
+    invariant every clue in ordered { clues.has(clue) }
+
     step = try next_step(solution, marks, ordered, effort)
     for cell in step.cells { marks[cell] = mark_for(solution[cell]) }
     for clue in step.clues {

@@ -1,5 +1,7 @@
 // A lace that someone is cutting in the studio.
 import json { Json }
+import ./generator { puzzle_for }
+import ./puzzle { find_twin }
 import ./stencils { Cell, Scale, Stencils, is_empty, scale_of }
 
 pub type Design { pub readonly stencils: Stencils }
@@ -28,4 +30,11 @@ pub fn Design.with_cell(self, cell: Cell, is_kept: Bool) -> Design? {
   var changed = copy @stencils
   changed[cell] = is_kept
   Design.of(changed)
+}
+
+// The studio offers a link when it finds no twin, and that's just when the design makes a puzzle.
+pub proof fn only_a_twin_prevents_a_puzzle(design: Design) {
+  claim if find_twin(design.stencils) returns twin and puzzle_for(design.stencils) returns made {
+    (twin is none) == (made is not none)
+  }
 }

@@ -2,8 +2,8 @@
 import random { Rng }
 import ./deduction { Effort, clues_needed }
 import ./grid { Position, Strip, positions, strips }
-import ./puzzle { Puzzle, find_rival }
-import ./search { Clue }
+import ./puzzle { Puzzle, clues_on, count_alike, find_rival, makes_a_puzzle }
+import ./search { Clue, fits }
 import ./stencils { Scale, Stencils, cell_at }
 
 pub const gentle = Effort { open_cells: 5 }
@@ -50,18 +50,34 @@ pub fn generate(seed: Int, effort: Effort, beyond: Effort? = none) -> Puzzle {
 // Chooses counts for stencils that someone designed. It's none if one of the stencils is empty, or
 // if they have a twin, which has the same count on all 81 strips.
 pub fn puzzle_for(solution: Stencils) -> Puzzle? {
+  claim (result is not none) == makes_a_puzzle(solution, strips)
+  claim if result is some(puzzle) { puzzle.solution == solution }
+
   var rng = random.new(0)
   all = shuffled_clues(solution, edit rng)
   var clues = clues_needed(solution, all, gentle) else clues_needed(solution, all, fiendish) else []
   while find_rival(solution, clues) is some(rival) {
+    invariant every clue in clues { all.has(clue) }
+
     clues.push(try all.first_where(clue => clue.crossing.count(rival) != clue.count))
   }
 
-  Puzzle.of(solution, in_order(clues))
+  prove fits(solution, all)
+  prove fits(solution, clues)
+  chosen = in_order(clues)
+  prove every clue in clues { chosen.has(clue.strip()) }
+  prove every other: Stencils {
+    if count_alike(other, solution, chosen) { fits(other, clues) }
+  }
+
+  Puzzle.of(solution, chosen)
 }
 
 fn shuffled_clues(solution: Stencils, edit rng: Rng) -> List<Clue> {
-  var clues = strips.map(strip => Clue(solution, strip))
+  claim every other: Stencils { fits(other, result) == count_alike(other, solution, strips) }
+  claim every clue in result { strips.has(clue.strip()) }
+
+  var clues = clues_on(solution, strips)
   rng.shuffle(edit clues)
   clues
 }
@@ -77,5 +93,9 @@ fn without_spares(solution: Stencils, clues: [Clue], effort: Effort) -> List<Clu
 }
 
 fn in_order(clues: [Clue]) -> List<Strip> {
+  claim every strip: Strip {
+    result.has(strip) == (strips.has(strip) and any clue in clues { clue.strip() == strip })
+  }
+
   strips.filter(strip => clues.any(clue => clue.strip() == strip))
 }

@@ -2,7 +2,7 @@
 import ./grid { Strip }
 import ./marks { agrees, blank, mark_for }
 import ./search { Clue, find_fit, fits }
-import ./stencils { Scale, Stencils, is_empty }
+import ./stencils { Scale, Stencils, is_empty, pieces_in }
 
 // Only this file can make a Puzzle, so whatever the page puts in front of a player keeps the rules.
 pub type Puzzle { pub readonly solution: Stencils, pub readonly clues: List<Clue> }
@@ -19,14 +19,48 @@ pub spec fn determines(clues: [Clue], solution: Stencils) -> Bool {
   }
 }
 
+pub spec fn count_alike(a: Stencils, b: Stencils, strips: [Strip]) -> Bool {
+  every strip in strips { pieces_in(a, strip) == pieces_in(b, strip) }
+}
+
+// No stencil is empty, and no other stencils have the same counts on these strips.
+pub spec fn makes_a_puzzle(solution: Stencils, strips: [Strip]) -> Bool {
+  (every scale: Scale { not is_empty(solution, scale) }) and every other: Stencils {
+    if count_alike(other, solution, strips) { other == solution }
+  }
+}
+
+pub fn clues_on(solution: Stencils, strips: [Strip]) -> List<Clue> {
+  claim result.map(clue => clue.strip()) == strips
+  claim every other: Stencils { fits(other, result) == count_alike(other, solution, strips) }
+
+  strips.map(strip => Clue(solution, strip))
+}
+
 pub fn Puzzle.of(solution: Stencils, strips: [Strip]) -> Puzzle? {
   claim if result is some(puzzle) { puzzle.solution == solution }
+  claim if result is some(puzzle) { puzzle.clues.map(clue => clue.strip()) == strips }
 
-  clues = strips.map(strip => Clue(solution, strip))
+  // All that's refused is what would break a rule.
+  claim (result is not none) == makes_a_puzzle(solution, strips)
+
+  clues = clues_on(solution, strips)
   if Scale.all.any(scale => is_empty(solution, scale)) { return none }
   if find_rival(solution, clues) is not none { return none }
   Puzzle { solution, clues }
 }
+
+// Returns other stencils with the same count on all 81 strips, if there are any.
+pub fn find_twin(stencils: Stencils) -> Stencils? {
+  claim if result is some(twin) { is_twin(twin, stencils) }
+  claim if result is none {
+    every other: Stencils { not is_twin(other, stencils) }
+  }
+
+  find_rival(stencils, clues_on(stencils, grid.strips))
+}
+
+pub spec fn is_twin(a: Stencils, b: Stencils) -> Bool { a != b and count_alike(a, b, grid.strips) }
 
 // Returns other stencils that fit the same clues, if there are any.
 pub fn find_rival(solution: Stencils, clues: [Clue]) -> Stencils? {
