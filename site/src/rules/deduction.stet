@@ -1,6 +1,6 @@
 // Solving as a person would: by one or two strips at a time, with only a few cells in mind.
 import ./marks { Bounds, Marks, agrees, blank, mark_for }
-import ./search { Clue, find_fit, fits }
+import ./search { Clue, find_fit, fits, only_open_cells_matter }
 import ./stencils { Cell, Stencils }
 
 // How much thought one step may take.
@@ -26,14 +26,56 @@ pub spec fn is_one_or_two_of(chosen: [Clue], clues: [Clue]) -> Bool {
   1 <= chosen.size <= 2 and every clue in chosen { clues.has(clue) }
 }
 
+// By itself, this clue forces none of its open cells.
+pub spec fn settles_nothing(clue: Clue, marks: Marks, solution: Stencils) -> Bool {
+  opaque
+  every cell in clue.open_cells(Bounds(marks)) { not forces(marks, [clue], cell, solution) }
+}
+
+// Nor can it force any other, since flipping that cell in the solution leaves its count the same.
+pub proof fn forces_no_cell(clue: Clue, marks: Marks, cell: Cell, solution: Stencils) {
+  require agrees(marks, solution) and fits(solution, [clue]) and marks[cell] == :open
+  require settles_nothing(clue, marks, solution)
+  claim not forces(marks, [clue], cell, solution)
+
+  other = flipped(solution, cell)
+  only_open_cells_matter(clue, marks, solution, other)
+}
+
+spec fn flipped(stencils: Stencils, cell: Cell) -> Stencils {
+  var other = copy stencils
+  other[cell] = not stencils[cell]
+  other
+}
+
+pub spec fn no_one_clue_helps(
+  clues: [Clue],
+  marks: Marks,
+  solution: Stencils,
+  most_open: Int,
+) -> Bool {
+  every clue in clues {
+    clue.open_cells(Bounds(marks)).size > most_open or settles_nothing(clue, marks, solution)
+  }
+}
+
 // Finds the first clue that settles something, or failing that, the first pair.
 pub fn next_step(solution: Stencils, marks: Marks, clues: [Clue], effort: Effort) -> Step? {
   claim if result is some(step) { is_sound(step, marks, solution) }
   claim if result is some(step) { is_one_or_two_of(step.clues, clues) }
+  claim if result is some(step) and step.clues.size == 2 {
+    settles_nothing(step.clues[0], marks, solution)
+  }
+
+  claim if result is none { no_one_clue_helps(clues, marks, solution, effort.open_cells) }
 
   bounds = Bounds(marks)
   open = clues.map(clue => clue.open_cells(bounds))
   for at, clue in clues {
+    invariant every earlier in 0..at {
+      open[earlier].size > effort.open_cells or settles_nothing(clues[earlier], marks, solution)
+    }
+
     if open[at].is_empty() or open[at].size > effort.open_cells { continue }
     if step_by(solution, marks, [clue], open[at]) is some(step) { return step }
   }
@@ -54,6 +96,9 @@ pub fn next_step(solution: Stencils, marks: Marks, clues: [Clue], effort: Effort
 fn step_by(solution: Stencils, marks: Marks, clues: [Clue], open: [Cell]) -> Step? {
   require every cell in open { marks[cell] == :open }
   claim if result is some(step) { is_sound(step, marks, solution) and step.clues == clues }
+  claim if result is none {
+    every cell in open { not forces(marks, clues, cell, solution) }
+  }
 
   var cells = List<Cell>()
   for cell in open {

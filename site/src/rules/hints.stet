@@ -1,5 +1,7 @@
 // Hints: the next cell to mark, and the reason for it.
-import ./deduction { contrary, forces, is_one_or_two_of, next_step }
+import ./deduction {
+  contrary, forces, forces_no_cell, is_one_or_two_of, next_step, no_one_clue_helps,
+}
 import ./generator
 import ./grid { position_name }
 import ./marks { Bounds, Marks, agrees, mark_for }
@@ -38,9 +40,14 @@ pub fn hint_for(puzzle: Puzzle, marks: Marks) -> Hint? {
     }
   }
 
-  // The count on that strip's pin isn't among them, or the argument would show nothing.
+  // There's one to quote, and the pin's count isn't among them, or the argument would show nothing.
   claim if result is some(hint) and hint.reason is :forced(clues, otherwise) {
-    not otherwise.has(clues[clues.size - 1].count)
+    otherwise.size > 0 and not otherwise.has(clues[clues.size - 1].count)
+  }
+
+  // It doesn't give up on an argument while a strip with up to nine open cells settles one.
+  claim if result is some(hint) and hint.reason is :no_short_argument {
+    no_one_clue_helps(puzzle.clues, marks, puzzle.solution, 9)
   }
 
   solution = puzzle.solution
@@ -57,6 +64,7 @@ pub fn hint_for(puzzle: Puzzle, marks: Marks) -> Hint? {
     else return Hint { cell: first_open, is_kept: solution[first_open], reason: :no_short_argument }
 
   cell = step.cells[0]
+  proof has_an_alternative(marks, step.clues, cell, solution)
   otherwise = possible_counts(contrary(marks, cell, solution), step.clues)
   Hint { cell, is_kept: solution[cell], reason: :forced(step.clues, otherwise) }
 }
@@ -68,6 +76,22 @@ spec fn could_have(marks: Marks, clues: [Clue], count: Int) -> Bool {
     agrees(marks, stencils)
       and fits(stencils, clues[..clues.size - 1])
       and pieces_in(stencils, last.strip()) == count
+  }
+}
+
+proof fn has_an_alternative(marks: Marks, clues: [Clue], cell: Cell, solution: Stencils) {
+  spec supposed = contrary(marks, cell, solution)
+
+  require agrees(marks, solution) and fits(solution, clues) and marks[cell] == :open
+  require clues.size == 1
+    or (clues.size == 2 and deduction.settles_nothing(clues[0], marks, solution))
+
+  claim any count: Int { could_have(supposed, clues, count) }
+
+  if clues.size == 2 { forces_no_cell(clues[0], marks, cell, solution) }
+  prove agrees(supposed, Bounds(supposed).least)
+  if find_fit(supposed, clues[..clues.size - 1]) is some(other) {
+    prove could_have(supposed, clues, clues[clues.size - 1].crossing.count(other))
   }
 }
 
