@@ -56,3 +56,14 @@ test "holding the hint key down asks only once" {
   expect tab.is_visible("Show me")
   expect stencil(tab) == "?????????"
 }
+
+test "a hint from two strips lights both of their pins, and opens the second" {
+  // This is Pascal's triangle, with all but the small stencil's hexagon marked.
+  tab = open_tab("/?play=lace-4d092f1")
+  enter(tab, "##.##.#.# ##.##.#.# #???#???#")
+  tab.click("Hint")
+  expect tab.is_visible("Weigh strips A3 and B2 together.")
+  expect tab.count(css(".pin.lit")) == 2
+  expect tab.count(css(".lit[data-strip=A3], .lit[data-strip=B2]")) == 2
+  expect tab.is_visible("Strip B2 has 2 pieces")
+}

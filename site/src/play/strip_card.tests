@@ -65,3 +65,17 @@ test "each factor's picture picks out the cells that the strip crosses" {
   expect tab.count(css(".scale-large .crossed.open:nth-child(9)")) == 1
   expect tab.count(css(".scale-small .crossed.cut:nth-child(7)")) == 1
 }
+
+test "the card and the pin put each verdict into words" {
+  (picture, left, verdict) = each(
+    ("???#", "10–22", "not settled"),
+    ("???#??#.", "20", "met"),
+    ("???#??##", "22", "too many"),
+    ("???.", "0–12", "too few"),
+  )
+  tab = open_tab("/")
+  tab.click(pin("B15"))
+  enter(tab, picture)
+  expect tab.is_visible("Your marks leave {left}: {verdict}")
+  expect tab.attribute(css("[data-strip=B15]"), "aria-label") == "Strip B15 has 20, {verdict}"
+}

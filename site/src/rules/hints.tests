@@ -61,3 +61,20 @@ test "hints finish any handmade puzzle, even one that takes trial and error" (de
 
   expect marks == marks_of(design)
 }
+
+test "a hint names the cell that it means" {
+  (cell, name) = each(
+    (0, "large stencil’s top corner"),
+    (1, "large stencil’s left edge"),
+    (8, "large stencil’s right corner"),
+    (9, "middle stencil’s top corner"),
+    (11, "middle stencil’s upper center"),
+    (12, "middle stencil’s right edge"),
+    (13, "middle stencil’s left corner"),
+    (23, "small stencil’s lower left"),
+    (24, "small stencil’s bottom edge"),
+    (25, "small stencil’s lower right"),
+  )
+  expect Hint { cell, is_kept: true, reason: :no_short_argument }.explanation()
+    == "The {name} cell is kept."
+}

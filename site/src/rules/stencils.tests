@@ -17,3 +17,12 @@ test "only a stencil that keeps nothing is empty" {
   hollow = stencils_from("........# ......... #........")
   expect Scale.all.filter(scale => is_empty(hollow, scale)) == [:middle]
 }
+
+test "a cell's echoes are the 81 tiles that drop out when it alone is cut" {
+  for cell in cells {
+    var stencils = [true; 27]
+    stencils[cell] = false
+    echoes = tiles.filter(tile => is_echo(cell, tile))
+    expect echoes.size == 81 and echoes == tiles.filter(tile => not remains(stencils, tile))
+  }
+}
