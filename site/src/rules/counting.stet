@@ -53,6 +53,7 @@ pub fn Part.count(self, stencils: Stencils) -> Int {
 pub type Crossing { pub readonly strip: Strip, pub readonly parts: [Part; 4] }
   // Whatever the stencils are, the parts add up to the pieces in the strip.
   claim every stencils: Stencils { total(@parts, stencils) == pieces_in(stencils, @strip) }
+  // The lemmas below work from this to what each part holds.
   claim identical(@parts, parts_of(@strip))
 
 pub fn Crossing.new(strip: Strip) -> Crossing {

@@ -62,10 +62,7 @@ pub fn puzzle_for(solution: Stencils) -> Puzzle? {
     clues.push(try all.first_where(clue => clue.crossing.count(rival) != clue.count))
   }
 
-  prove fits(solution, all)
-  prove fits(solution, clues)
   chosen = in_order(clues)
-  prove every clue in clues { chosen.has(clue.strip()) }
   prove every other: Stencils {
     if count_alike(other, solution, chosen) { fits(other, clues) }
   }

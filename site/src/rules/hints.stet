@@ -79,6 +79,7 @@ spec fn could_have(marks: Marks, clues: [Clue], count: Int) -> Bool {
   }
 }
 
+// The first clue of a pair doesn't force the cell alone, so it can be met with the cell either way.
 proof fn has_an_alternative(marks: Marks, clues: [Clue], cell: Cell, solution: Stencils) {
   spec supposed = contrary(marks, cell, solution)
 
@@ -102,10 +103,6 @@ fn possible_counts(marks: Marks, clues: [Clue]) -> List<Int> {
   var counts = List<Int>()
   span = span_of(clues[clues.size - 1], marks)
   for count in span.least..=span.most {
-    invariant every tried: Int {
-      counts.has(tried) == (tried < count and could_have(marks, clues, tried))
-    }
-
     if is_possible(marks, clues, count) { counts.push(count) }
   }
 

@@ -146,5 +146,5 @@ pub proof fn part_grows(fewer: Stencils, more: Stencils, one: Part) {
   // None of the three factors shrinks, so their product doesn't.
   group_grows(fewer, more, one.large)
   group_grows(fewer, more, one.middle)
-  group_grows(fewer, more, one.small)
+  group_grows(fewer, more, one.small)  // The prover can do without this one.
 }
