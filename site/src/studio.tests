@@ -68,6 +68,22 @@ test "Shuffle cuts a new lace, and can be undone" {
   expect stencil(tab) == "#########"
 }
 
+test "a double click on Shuffle doesn't lose a design" {
+  tab = open_tab("/?show=studio")
+  for number in 0..4 { tab.click(cell(number)) }
+  tab.double_click("Shuffle")
+  for _ in 0..2 { tab.click("Undo") }
+  expect stencil(tab) == "....#####"
+}
+
+test "a shuffle can't be undone over another tab's work" {
+  first = open_tab("/?show=studio")
+  second = open_tab("/?show=studio")
+  first.click("Shuffle")
+  second.click(cell(0))
+  expect first.is_disabled("Undo")
+}
+
 test "a saved design with an empty stencil gives way to the first design" {
   broken = stencils_from(
     each(
