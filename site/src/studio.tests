@@ -1,5 +1,5 @@
 import json
-import test_tabs { css, open_tab }
+import test_tabs { BrowserTab, css, open_tab, wait }
 import ./steps { cell, enter, stencil }
 
 with test_tabs
@@ -108,4 +108,51 @@ test "a saved design with one cell in each stencil is loaded" {
   tab.store(:local, "design", "\{\"stencils\": {json.encode(barest)}}")
   tab.reload()
   expect tab.is_visible("This lace has 1 × 1 × 1 = 1 piece.")
+}
+
+type Action = click | shuffle | undo | redo | look_away | change_tabs
+
+fn design_in(tab: BrowserTab) -> Text { [0, 9, 18].map(at => stencil(tab, first: at)).join(" ") }
+
+test "Undo and Redo reach each design that a tab has shown since another tab changed it" {
+  set_time_limit(120s)
+  var rng = random.new(each(1, 2))
+  tabs = [open_tab("/?show=studio"), open_tab("/?show=studio")]
+
+  // The designs that the last tab to make a change has shown, and where it is among them.
+  var trail: List<Text> = [design_in(tabs[0])]
+  var at = 0, author = 0, side = 0
+  for _ in 0..40 {
+    tab = tabs[side]
+    action = Action.all[rng.below(Action.all.size)]
+    match action {
+      :click | :shuffle => {
+        tab.click(if action == :click { cell(rng.below(27)) } else { "Shuffle" })
+        earlier = trail[if side == author { 0 } else { at }..at + 1]
+        trail = earlier + [design_in(tab)]
+        at = trail.size - 1
+        author = side
+      }
+      :undo => if side == author and at > 0 {
+        tab.click("Undo")
+        at -= 1
+      }
+      :redo => if side == author and at < trail.size - 1 {
+        tab.click("Redo")
+        at += 1
+      }
+      :look_away => {
+        tab.click("Pattern book")
+        wait(1m)
+        tab.click("Studio")
+      }
+      :change_tabs => side = 1 - side
+    }
+
+    for number, shown in tabs {
+      expect design_in(shown) == trail[at]
+      expect shown.is_disabled("Undo") == (number != author or at == 0)
+      expect shown.is_disabled("Redo") == (number != author or at == trail.size - 1)
+    }
+  }
 }
