@@ -3,6 +3,7 @@ import browser
 import icons { Icon }
 import random
 import storage
+import extra/undo
 import widgets/toasts
 import ./drawing/lace { Lace }
 import ./drawing/stencil_editor { Move, StencilEditor }
@@ -12,30 +13,46 @@ import ./rules/lace_code
 import ./rules/marks { marks_of }
 import ./rules/puzzle { find_twin }
 import ./rules/stencils { Cell, cells, piece_product, stencils_from }
+import ./undo_buttons { UndoButtons }
 
 const first_design =
   Design.of(stencils_from("######### .###.###. ##.##.#.#")) else panic("no stencil is empty")
 
-live saved = storage.slot("design", first_design)
+var history = undo.History<Design>.new()
+
+// Undo mustn't erase another tab's work.
+live saved = storage.slot("design", first_design, on.outside_change: @history.clear())
 live design = @saved.value.stencils
 live name = lace_code.encode(@design)
 live twin = find_twin(@design)
 
+fn change_to(changed: Design) {
+  if changed == @saved.value { return }
+  @history.record(@saved.value)
+  @saved.set(changed)
+}
+
+fn step_back() {
+  var changed = copy @saved.value
+  if @history.undo(edit changed) { @saved.set(changed) }
+}
+
+fn step_forward() {
+  var changed = copy @saved.value
+  if @history.redo(edit changed) { @saved.set(changed) }
+}
+
 fn cut_or_keep(move: Move) {
   if @saved.value.with_cell(move.cell, move.mark == :kept) is some(changed) {
-    @saved.set(changed)
+    change_to(changed)
   } else {
     toasts.show("A stencil has to keep at least one cell.")
   }
 }
 
-action shuffle() {
-  restart if running
-
-  before = copy @saved.value
+fn shuffle() {
   var rng = random.new(Random.bytes(8).load_le64(0))
-  @saved.set(Design.of(random_stencils(edit rng)) else panic("a shuffle cuts only a few cells"))
-  if await toasts.show_with_button("Shuffled.", "Undo") { @saved.set(before) }
+  change_to(Design.of(random_stencils(edit rng)) else panic("a shuffle cuts only a few cells"))
 }
 
 action copy_link() {
@@ -60,6 +77,12 @@ pub view Studio() {
     <div class="tools">
       <div class="toolbar">
         <h2>"Studio"</h2>
+        <UndoButtons
+          can_undo={@history.can_undo()}
+          can_redo={@history.can_redo()}
+          on.undo={step_back()}
+          on.redo={step_forward()}
+        />
         <button on.click={shuffle()}><Icon name={icons.dices}/>"Shuffle"</button>
       </div>
       <StencilEditor

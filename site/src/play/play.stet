@@ -7,6 +7,7 @@ import ../drawing/stencil_editor { StencilEditor }
 import ../rules/challenge { Challenge }
 import ../rules/counting { Part }
 import ../rules/stencils { Cell }
+import ../undo_buttons { UndoButtons }
 import ./hint_card { HintCard }
 import ./legend { Legend }
 import ./session { sitting }
@@ -92,24 +93,12 @@ pub view Play(challenge: Challenge) {
 view Toolbar(title: Str, game: sitting) {
   <div class="toolbar">
     <h2>{title}</h2>
-    <button
-      class="ghost icon"
-      aria-label="Undo"
-      data-tip="Undo"
-      disabled={not game.can_undo}
-      on.click={game.step_back()}
-    >
-      <Icon name={icons.undo_2}/>
-    </button>
-    <button
-      class="ghost icon"
-      aria-label="Redo"
-      data-tip="Redo"
-      disabled={not game.can_redo}
-      on.click={game.step_forward()}
-    >
-      <Icon name={icons.redo_2}/>
-    </button>
+    <UndoButtons
+      can_undo={game.can_undo}
+      can_redo={game.can_redo}
+      on.undo={game.step_back()}
+      on.redo={game.step_forward()}
+    />
     <button
       class="ghost icon"
       aria-label="Start over"
