@@ -36,6 +36,16 @@ test "two tabs work on one puzzle, and neither undoes the other's marks" {
   expect [stencil(first), stencil(second)] == ["###??????", "###??????"]
 }
 
+test "starting over can still be undone after a mark in another tab's puzzle" {
+  first = open_tab("/?play=gentle-1")
+  second = open_tab("/?play=gentle-2")
+  enter(first, "##..")
+  first.click("Start over")
+  second.click(cell(0))
+  first.click("Undo")
+  expect stencil(first) == "##..?????"
+}
+
 test "a save that can't be read is treated as a fresh start" {
   tab = open_tab("/")
   tab.store(:local, "progress", `{"records": {"warmup-1": {"marks": ["kept"]}}}`)
