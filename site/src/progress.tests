@@ -46,6 +46,23 @@ test "starting over can still be undone after a mark in another tab's puzzle" {
   expect stencil(first) == "##..?????"
 }
 
+test "another tab's save ends Undo, Redo and a hint just when it changes this tab's marks" {
+  set_time_limit(120s)
+  first = open_tab("/?play=warmup-1")
+  second = open_tab("/?play={each("warmup-1", "gentle-1")}")
+  second.press("n")
+  second.press("p")
+  split = css(".strip-card footer button")
+  for target in [split, "Hint", cell(8), "Start over"] {
+    for step in [cell(0), cell(1), "Undo", "Hint"] { first.click(step) }
+    before = stencil(first)
+    second.click(target)
+    is_changed = stencil(first) != before
+    expect [first.is_disabled("Undo"), first.is_disabled("Redo"), first.count(css(".hint")) == 0]
+      == [is_changed; 3]
+  }
+}
+
 test "a save that can't be read is treated as a fresh start" {
   tab = open_tab("/")
   tab.store(:local, "progress", `{"records": {"warmup-1": {"marks": ["kept"]}}}`)
