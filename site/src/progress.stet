@@ -19,10 +19,7 @@ data Progress { records: Map<Text, Record> = Map(), latest: Text = "warmup-1" }
 
 Progress is Json
 
-// This goes up whenever another tab saves.
-pub var outside_changes = 0
-
-live saved = storage.slot("progress", Progress {}, on.outside_change: @outside_changes += 1)
+live saved = storage.slot("progress", Progress {})
 
 pub live latest = @saved.value.latest
 

@@ -35,10 +35,15 @@ pub helper sitting(challenge: Challenge) {
   pub live can_undo = @history.can_undo()
   pub live can_redo = @history.can_redo()
 
+  // The marks as this tab left them, so that it can tell when another tab has changed them.
+  var known_marks = @marks
+
   // Undo mustn't erase another tab's work, and a hint mustn't outlive the marks that it's about.
   task follow_other_tabs {
-    restart on progress.outside_changes
+    restart on @marks
 
+    if @marks == @known_marks { return }
+    @known_marks = @marks
     @history.clear()
     close_hint()
   }
@@ -50,6 +55,7 @@ pub helper sitting(challenge: Challenge) {
       none
     }
 
+    @known_marks = changed
     progress.change(challenge.name, (edit it) => {
       it.marks = changed
       if found is not none { it.found = found }
