@@ -53,6 +53,14 @@ test "shortcuts work before anything has been clicked" {
   expect tab.is_visible("Strip A1 has 1 piece")
 }
 
+test "shortcuts work after reading about them" {
+  tab = open_tab("/")
+  tab.click("How to play")
+  tab.click("Close")
+  tab.press("n")
+  expect tab.is_visible("Strip A1 has 1 piece")
+}
+
 test "a puzzle from the foot of the book opens at the top of the page" {
   tab = open_tab("/?show=book")
   tab.resize(390, 600)
