@@ -61,6 +61,17 @@ test "shortcuts work after reading about them" {
   expect tab.is_visible("Strip A1 has 1 piece")
 }
 
+test "shortcuts work wherever Tab takes the focus" {
+  set_time_limit(120s)
+  tab = open_tab("/")
+  tab.press("n")
+  for _ in 0..26 {
+    for key in ["tab", "n"] { tab.press(key) }
+    expect tab.is_visible("Strip A2 has 3 pieces")
+    tab.press("p")
+  }
+}
+
 test "a puzzle from the foot of the book opens at the top of the page" {
   tab = open_tab("/?show=book")
   tab.resize(390, 600)
