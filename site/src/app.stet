@@ -31,15 +31,15 @@ task follow_address {
 }
 
 view Page() {
-  <Masthead/>
-  match @screen {
-    :play => if @challenge is some(challenge) {
-      <Play key={challenge.name} challenge={challenge}/>
-    } else {
-      <NoSuchPuzzle/>
+  if @screen == :play and @challenge is some(challenge) {
+    <Play key={challenge.name} challenge={challenge}><Masthead/></Play>
+  } else {
+    <Masthead/>
+    match @screen {
+      :play => <NoSuchPuzzle/>
+      :book => <PatternBook/>
+      :studio => <Studio/>
     }
-    :book => <PatternBook/>
-    :studio => <Studio/>
   }
   <Dye/>
   <toasts.ToastList/>

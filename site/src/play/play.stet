@@ -24,10 +24,9 @@ pub live commands = [
   shortcuts.Command { id: Command.previous_strip, label: "Previous strip", keys: "p" },
 ]
 
-pub view Play(challenge: Challenge) {
+// The children are drawn above the puzzle, and the shortcuts work from there too.
+pub view Play(challenge: Challenge, children: view()) {
   live game = sitting(challenge)
-  var pointed: Cell? = none
-  var pointed_part: Part? = none
   var listener = shortcuts.Listener()
 
   fn press(key: KeyEvent) {
@@ -42,49 +41,59 @@ pub view Play(challenge: Challenge) {
     }
   }
 
-  <main class="bench" on.keydown={press(event)}>
+  <div class="sitting" on.keydown={press(event)}>
+    children()
+    <Bench challenge={challenge} game={@game}/>
+  </div>
+}
+
+view Bench(challenge: Challenge, game: sitting) {
+  var pointed: Cell? = none
+  var pointed_part: Part? = none
+
+  <main class="bench">
     <div class="picture">
       <Lace
-        marks={@game.marks}
-        echo={if not @game.is_solved { @pointed } else { none }}
-        is_dyed={@game.is_solved}
+        marks={game.marks}
+        echo={if not game.is_solved { @pointed } else { none }}
+        is_dyed={game.is_solved}
       >
         <Pins
           clues={challenge.puzzle.clues}
-          marks={@game.marks}
-          lit={@game.lit_strips}
-          on.choose={@game.choose(value)}
+          marks={game.marks}
+          lit={game.lit_strips}
+          on.choose={game.choose(value)}
         />
         if @pointed_part is some(one)
-            and @game.chosen_clue is some(clue)
+            and game.chosen_clue is some(clue)
             and clue.crossing.parts.has(one) {
           <Spotlight lit={clue.strip().tiles().filter(tile => one.holds(tile))}/>
         }
       </Lace>
     </div>
     <div class="tools">
-      <Toolbar title={challenge.title} game={@game}/>
+      <Toolbar title={challenge.title} game={game}/>
       <StencilEditor
-        marks={@game.marks}
+        marks={game.marks}
         cycle={[:open, :kept, :cut]}
         locked={challenge.given}
-        lit={@game.lit_cells}
-        on.move={@game.mark(value.cell, value.mark)}
+        lit={game.lit_cells}
+        on.move={game.mark(value.cell, value.mark)}
         on.point={@pointed = value}
       />
-      if @game.is_solved {
-        <SolvedCard challenge={challenge} hints={@game.hints_taken}/>
+      if game.is_solved {
+        <SolvedCard challenge={challenge} hints={game.hints_taken}/>
       }
-      if @game.hint is some(hint) { <HintCard hint={hint} game={@game}/> }
-      if @game.chosen_clue is some(clue) {
+      if game.hint is some(hint) { <HintCard hint={hint} game={game}/> }
+      if game.chosen_clue is some(clue) {
         <StripCard
           clue={clue}
           solution={challenge.puzzle.solution}
-          game={@game}
+          game={game}
           on.point={@pointed_part = value}
         />
-      } else if not @game.is_solved {
-        <Legend given={challenge.given} on.browse={@game.browse(1)}/>
+      } else if not game.is_solved {
+        <Legend given={challenge.given} on.browse={game.browse(1)}/>
       }
     </div>
   </main>
