@@ -46,6 +46,22 @@ test "pointing at a part lights its tiles on the lace, until the strip changes" 
   expect tab.count(css(".spotlight")) == 0
 }
 
+test "the keyboard can light a part's tiles too" {
+  tab = open_tab("/")
+  tab.click(pin("B15"))
+  tab.press_in("Split the 20", "shift+tab")
+  expect tab.count(css(".spotlight")) == 1 and tiles_in(tab, ".spotlight") == 5
+}
+
+test "a part isn't left lit by putting its strip away from under the pointer" {
+  tab = open_tab("/")
+  tab.click(pin("B15"))
+  tab.hover(css(".parts li:last-child"))
+  tab.press("enter")
+  tab.click(pin("B15"))
+  expect tab.is_visible("Strip B15 has 20 pieces") and tab.count(css(".spotlight")) == 0
+}
+
 test "the strips can be browsed in a ring, and put away" {
   tab = open_tab("/")
   tab.click("Look along a strip")
