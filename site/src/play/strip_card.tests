@@ -62,6 +62,31 @@ test "a part isn't left lit by putting its strip away from under the pointer" {
   expect tab.is_visible("Strip B15 has 20 pieces") and tab.count(css(".spotlight")) == 0
 }
 
+test "on every strip, Tab lights what the pointer does, and nothing stays lit" {
+  set_time_limit(120s)
+  tab = open_tab("/")
+
+  // Twice round the puzzle's nine strips.
+  for _ in 0..18 {
+    tab.press("n")
+    expect tab.count(css(".spotlight")) == 0
+    tab.focus("Next strip")
+    var by_key = List<Text?>()
+    for _ in 0..tab.count(css(".parts li")) {
+      tab.press("tab")
+      by_key.push(tab.attribute(css(".spotlight"), "d"))
+    }
+
+    tab.focus("Next strip")
+    expect tab.count(css(".spotlight")) == 0
+    tab.hover(css("h2"))
+    for at, lit in by_key {
+      tab.hover(css(".parts li:nth-child({at + 1})"))
+      expect tab.attribute(css(".spotlight"), "d") == lit
+    }
+  }
+}
+
 test "the strips can be browsed in a ring, and put away" {
   tab = open_tab("/")
   tab.click("Look along a strip")
