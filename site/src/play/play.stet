@@ -51,6 +51,12 @@ view Bench(challenge: Challenge, game: sitting) {
   var pointed: Cell? = none
   var pointed_part: Part? = none
 
+  task forget_part {
+    restart on game.chosen
+
+    @pointed_part = none
+  }
+
   <main class="bench">
     <div class="picture">
       <Lace
@@ -64,9 +70,7 @@ view Bench(challenge: Challenge, game: sitting) {
           lit={game.lit_strips}
           on.choose={game.choose(value)}
         />
-        if @pointed_part is some(one)
-            and game.chosen_clue is some(clue)
-            and clue.crossing.parts.has(one) {
+        if @pointed_part is some(one) and game.chosen_clue is some(clue) {
           <Spotlight lit={clue.strip().tiles().filter(tile => one.holds(tile))}/>
         }
       </Lace>

@@ -33,7 +33,12 @@ pub view StripCard(clue: Clue, solution: Stencils, game: sitting, on.point: Part
     <FlatStrip strip={clue.strip()} marks={game.marks}/>
     <ol class="parts" on.pointerleave={on.point(none)}>
       for at, share in @shares key at {
-        <li on.pointerenter={on.point(share.part)}>
+        <li
+          tabindex="0"
+          on.pointerenter={on.point(share.part)}
+          on.focus={on.point(share.part)}
+          on.blur={on.point(none)}
+        >
           <Product share={share} marks={game.marks} is_split={@is_split}/>
         </li>
       }
