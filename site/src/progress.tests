@@ -106,3 +106,10 @@ test "the book shows a saved lace only if it's that puzzle's own" {
   expect tab.count(css(".keepsake")) == laces
   expect tab.is_visible("Warm-up 1, found") == (laces == 1)
 }
+
+test "a save that names a last puzzle that doesn't exist opens the first" {
+  tab = open_tab("/")
+  save(tab, "gentle-13", Record {})
+  tab.reload()
+  expect tab.texts(css("h2")) == ["Warm-up 1"]
+}
