@@ -113,3 +113,20 @@ test "a save that names a last puzzle that doesn't exist opens the first" {
   tab.reload()
   expect tab.texts(css("h2")) == ["Warm-up 1"]
 }
+
+test "Play leads to a puzzle from every screen, whatever the save names as the last" {
+  set_time_limit(120s)
+  (name, title) = each(
+    ("tricky-3", "Tricky 3"),
+    ("lace-30e435d", "A handmade lace"),
+    ("", "Warm-up 1"),
+    ("lace-0000000", "Warm-up 1"),
+  )
+  tab = open_tab("/?show=book")
+  save(tab, name, Record {})
+  for address in ["/", "/?show=book", "/?show=studio", "/?play=nonsense"] {
+    tab.visit(address)
+    tab.click("Play")
+    expect tab.texts(css("h2")) == [title]
+  }
+}
