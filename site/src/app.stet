@@ -9,6 +9,7 @@ import ./help { Help }
 import ./pattern_book { PatternBook }
 import ./play/play { Play }
 import ./progress
+import ./rules/book { entries }
 import ./rules/challenge { Challenge }
 import ./studio { Studio }
 
@@ -16,18 +17,23 @@ const config = site.Config { base: "./" }
 
 type Screen = play | book | studio
 
-// An address that names no puzzle goes on with the one that was last worked on.
 var resumed = progress.latest
-var last_shown = progress.latest
+var last_shown: Text? = none
 
 live screen = Screen.from_name(router.query("show") else "") else :play
-live asked_for = router.query("play") else @resumed
-live challenge = Challenge.named(@asked_for)
+live asked_for = router.query("play")
+
+// An address that names no puzzle goes on with the one that was last worked on, if that exists.
+live challenge = if @asked_for is some(name) {
+  Challenge.named(name)
+} else {
+  some(Challenge.named(@resumed) else Challenge(entries[0]))
+}
 
 task follow_address {
   restart on @screen, @asked_for
 
-  if @screen == :play and @challenge is not none { @last_shown = @asked_for }
+  if @screen == :play and @challenge is some(challenge) { @last_shown = challenge.name }
 }
 
 view Page() {
@@ -52,7 +58,10 @@ view Masthead() {
   <header class="masthead">
     <h1><img src="icon.svg" alt=""/>"Triangles Within Triangles"</h1>
     <nav>
-      <a href="?play={@last_shown}" aria-current={if @screen == :play { "page" }}>
+      <a
+        href={if @last_shown is some(name) { "?play={name}" } else { "?show=play" }}
+        aria-current={if @screen == :play { "page" }}
+      >
         "Play"
       </a>
       <a href="?show=book" aria-current={if @screen == :book { "page" }}>
