@@ -130,3 +130,19 @@ test "Play leads to a puzzle from every screen, whatever the save names as the l
     expect tab.texts(css("h2")) == [title]
   }
 }
+
+test "hints that a save couldn't have had aren't counted" {
+  tab = open_tab("/")
+  save(tab, "warmup-1", Record { hints: -5, splits: ["B15", "B15", "Z9"] })
+  tab.click("Hint")
+  enter(tab, "#####.#.#")
+  expect tab.has_text(css(".solved"), "You found it with 2 hints.")
+}
+
+test "a puzzle can be solved whatever count of hints was saved" {
+  tab = open_tab("/")
+  save(tab, "warmup-1", Record { hints: Int.max_value(), splits: ["B15"] })
+  tab.click("Hint")
+  enter(tab, "#####.#.#")
+  expect tab.is_visible("Solved")
+}
