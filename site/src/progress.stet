@@ -2,6 +2,7 @@
 import json { Json }
 import storage
 import ./rules/marks { Marks }
+import ./rules/puzzle { Puzzle }
 import ./rules/stencils { Stencils }
 
 pub data Record {
@@ -14,6 +15,21 @@ pub data Record {
 }
 
 pub Record is Json
+
+// A split counts as a hint too.
+pub fn Record.hints_taken(self, puzzle: Puzzle) -> Int {
+  claim never panics
+  claim 0 <= result <= max(@hints, 0) + puzzle.clues.size
+
+  @hints + @splits.size
+}
+
+pub fn Record.count_hint(edit self) {
+  claim never panics
+  claim @hints > 0
+
+  @hints += 1
+}
 
 data Progress { records: Map<Text, Record> = Map(), latest: Text = "warmup-1" }
 

@@ -16,7 +16,7 @@ pub helper sitting(challenge: Challenge) {
 
   live record = progress.record_of(challenge.name)
   pub live marks = challenge.with_givens(@record.marks else blank)
-  pub live hints_taken = @record.hints + @record.splits.size
+  pub live hints_taken = @record.hints_taken(challenge.puzzle)
   pub live chosen_clue = challenge.puzzle.clues.first_where(clue => clue.strip() == @chosen)
 
   pub live lit_strips = challenge.puzzle.clues
@@ -100,7 +100,7 @@ pub helper sitting(challenge: Challenge) {
     found = hint_for(challenge.puzzle, @marks) else return
     if found.clues().last() is some(clue) { @chosen = clue.strip() }
     @hint = found
-    progress.change(challenge.name, (edit it) => it.hints += 1)
+    progress.change(challenge.name, (edit it) => it.count_hint())
   }
 
   pub fn close_hint() {
