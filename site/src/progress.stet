@@ -16,19 +16,23 @@ pub data Record {
 
 pub Record is Json
 
+// A save may have been written by hand. Its count of hints is brought into range as it's used,
+// since refusing it would lose the rest of the save too.
+const most_hints = 1_000_000
+
 // A split counts as a hint too.
 pub fn Record.hints_taken(self, puzzle: Puzzle) -> Int {
   claim never panics
   claim 0 <= result <= max(@hints, 0) + puzzle.clues.size
 
-  @hints + @splits.size
+  @hints.clamp(0, most_hints) + puzzle.clues.count(clue => @splits.has(clue.name()))
 }
 
 pub fn Record.count_hint(edit self) {
   claim never panics
   claim @hints > 0
 
-  @hints += 1
+  @hints = @hints.clamp(0, most_hints) + 1
 }
 
 data Progress { records: Map<Text, Record> = Map(), latest: Text = "warmup-1" }
