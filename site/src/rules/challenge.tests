@@ -27,3 +27,16 @@ test "a link that's been sent goes on opening the same puzzle" {
   expect counts_of(challenge.puzzle) == counts
   expect challenge.first_marks() == blank
 }
+
+// Links to random laces, with the counts that they open. This file is never generated again.
+const links: Str = embed "links.txt"
+
+// Where reasoning gets stuck, the counts depend on which rival the search finds first, and no claim
+// says which that is.
+test "links keep their counts, even those that were chosen by searching" {
+  set_time_limit(120s)
+  for line in links.lines() {
+    (name, counts) = line.cut(' ')
+    expect Challenge.named(name).map(challenge => counts_of(challenge.puzzle)) == counts
+  }
+}
