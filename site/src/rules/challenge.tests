@@ -40,3 +40,14 @@ test "links keep their counts, even those that were chosen by searching" {
     expect Challenge.named(name).map(challenge => counts_of(challenge.puzzle)) == counts
   }
 }
+
+// The page can't respond while a link's counts are chosen.
+test "links to laces of one or two pieces, which need dozens of counts, open in good time" {
+  set_time_limit(30s)
+  for name in [
+    "lace-2e56300", "lace-150dd80", "lace-090dd80", "lace-2371180", "lace-2d0dd80", "lace-1bbd180",
+    "lace-472b180", "lace-5179780",
+  ] {
+    expect Challenge.named(name) is not none
+  }
+}
