@@ -1,9 +1,10 @@
 // Makes puzzles. Nothing here has to be trusted, since `Puzzle.of` checks whatever it proposes.
 import random { Rng }
-import ./deduction { Effort, clues_needed }
+import ./deduction { Effort, clues_needed, contrary }
 import ./grid { Position, Strip, positions, strips }
-import ./puzzle { Puzzle, clues_on, count_alike, find_rival, makes_a_puzzle }
-import ./search { Clue, fits }
+import ./marks { agrees, blank, mark_for }
+import ./puzzle { Puzzle, clues_on, count_alike, makes_a_puzzle }
+import ./search { Clue, find_fit, fits }
 import ./stencils { Scale, Stencils, cell_at }
 
 pub const gentle = Effort { open_cells: 5 }
@@ -56,10 +57,30 @@ pub fn puzzle_for(solution: Stencils) -> Puzzle? {
   var rng = random.new(0)
   all = shuffled_clues(solution, edit rng)
   var clues = clues_needed(solution, all, gentle) else clues_needed(solution, all, fiendish) else []
-  while find_rival(solution, clues) is some(rival) {
-    invariant every clue in clues { all.has(clue) }
 
-    clues.push(try all.first_where(clue => clue.crossing.count(rival) != clue.count))
+  // Take the cells in turn, adding counts until no rival differs there. Another count can't
+  // unsettle a cell, so none has to be searched again.
+  var settled = blank
+  for cell in 0..27 {
+    invariant every clue in clues { all.has(clue) }
+    invariant every at in 0..27 {
+      settled[at] == if at < cell { mark_for(solution[at]) } else { :open }
+    }
+
+    invariant every other: Stencils {
+      if fits(other, clues) { agrees(settled, other) }
+    }
+
+    while find_fit(contrary(settled, cell, solution), clues) is some(rival) {
+      invariant every clue in clues { all.has(clue) }
+      invariant every other: Stencils {
+        if fits(other, clues) { agrees(settled, other) }
+      }
+
+      clues.push(try all.first_where(clue => clue.crossing.count(rival) != clue.count))
+    }
+
+    settled[cell] = mark_for(solution[cell])
   }
 
   chosen = in_order(clues)
