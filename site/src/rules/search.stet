@@ -42,11 +42,27 @@ spec fn has_all_open(found: [Cell], one: Part, bounds: Bounds) -> Bool {
       and has_open(found, one.small, bounds))
 }
 
+spec fn has_cell(one: Part, cell: Cell) -> Bool {
+  one.large.has(cell) or one.middle.has(cell) or one.small.has(cell)
+}
+
+spec fn is_distinct(cells: [Cell]) -> Bool {
+  every later in 0..cells.size {
+    every earlier in 0..later { cells[earlier] != cells[later] }
+  }
+}
+
 // The undecided cells that could still change the strip's count.
 pub fn Clue.open_cells(self, bounds: Bounds) -> List<Cell> {
   claim every cell in result { bounds.is_open(cell) }
   claim every one in @crossing.parts { has_all_open(result, one, bounds) }
   claim never panics
+
+  // A hint gives up on a strip that has too many of these, so none is spare or listed twice.
+  claim is_distinct(result)
+  claim every cell in result {
+    any one in @crossing.parts { one.count(bounds.most) != 0 and has_cell(one, cell) }
+  }
 
   var found = List<Cell>()
   for done, one in @crossing.parts {
@@ -68,6 +84,7 @@ fn add_open(edit found: List<Cell>, cells: [Cell], bounds: Bounds) {
   }
 
   claim found.size <= old found.size + cells.size
+  claim if is_distinct(old found) { is_distinct(found) }
 
   for cell in cells {
     if bounds.is_open(cell) and not found.has(cell) { found.push(cell) }
