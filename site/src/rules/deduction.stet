@@ -124,16 +124,29 @@ pub fn clues_needed(solution: Stencils, clues: [Clue], effort: Effort) -> List<C
     every clue in needed { clues.has(clue) }
   }
 
+  claim terminates
+
   var marks = blank
 
   // A clue moves to the front once it's used, so that a new one is only taken up as a last resort.
   var ordered: List<Clue> = copy clues
   var used = 0
   while marks.has(:open) {
+    decreases marks.count(mark => mark == :open)
     invariant every clue in ordered { clues.has(clue) }
 
     step = try next_step(solution, marks, ordered, effort)
-    for cell in step.cells { marks[cell] = mark_for(solution[cell]) }
+    spec before = marks
+    for done, cell in step.cells {
+      invariant if done == 0 {
+        marks == before
+      } else {
+        marks.count(mark => mark == :open) < before.count(mark => mark == :open)
+      }
+
+      marks[cell] = mark_for(solution[cell])
+    }
+
     for clue in step.clues {
       at = ordered[used..].find_where(other => other.strip() == clue.strip()) else continue
       ordered.swap(used, used + at)

@@ -53,6 +53,7 @@ pub fn generate(seed: Int, effort: Effort, beyond: Effort? = none) -> Puzzle {
 pub fn puzzle_for(solution: Stencils) -> Puzzle? {
   claim (result is not none) == makes_a_puzzle(solution, strips)
   claim if result is some(puzzle) { puzzle.solution == solution }
+  claim terminates
 
   var rng = random.new(0)
   all = shuffled_clues(solution, edit rng)
@@ -72,12 +73,15 @@ pub fn puzzle_for(solution: Stencils) -> Puzzle? {
     }
 
     while find_fit(contrary(settled, cell, solution), clues) is some(rival) {
+      decreases unused(all, clues)
       invariant every clue in clues { all.has(clue) }
       invariant every other: Stencils {
         if fits(other, clues) { agrees(settled, other) }
       }
 
-      clues.push(try all.first_where(clue => clue.crossing.count(rival) != clue.count))
+      telling = try all.first_where(clue => clue.crossing.count(rival) != clue.count)
+      proof fewer_unused(all, clues, telling)
+      clues.push(telling)
     }
 
     settled[cell] = mark_for(solution[cell])
@@ -89,6 +93,16 @@ pub fn puzzle_for(solution: Stencils) -> Puzzle? {
   }
 
   Puzzle.of(solution, chosen)
+}
+
+// A rival fits the counts so far, so the one that rules it out is new, and they run out in the end.
+spec fn unused(all: [Clue], used: [Clue]) -> Int { all.count(clue => not used.has(clue)) }
+
+proof fn fewer_unused(all: [Clue], used: [Clue], next: Clue) {
+  require not used.has(next)
+  claim unused(all, used + [next]) <= unused(all, used) - Int(all.has(next))
+
+  if all.size > 0 { fewer_unused(all[1..], used, next) }
 }
 
 fn shuffled_clues(solution: Stencils, edit rng: Rng) -> List<Clue> {
