@@ -64,9 +64,6 @@ pub fn puzzle_for(solution: Stencils) -> Puzzle? {
   var settled = blank
   for cell in 0..27 {
     invariant every clue in clues { all.has(clue) }
-    invariant every at in 0..27 {
-      settled[at] == if at < cell { mark_for(solution[at]) } else { :open }
-    }
 
     invariant every other: Stencils {
       if fits(other, clues) { agrees(settled, other) }
@@ -74,10 +71,6 @@ pub fn puzzle_for(solution: Stencils) -> Puzzle? {
 
     while find_fit(contrary(settled, cell, solution), clues) is some(rival) {
       decreases unused(all, clues)
-      invariant every clue in clues { all.has(clue) }
-      invariant every other: Stencils {
-        if fits(other, clues) { agrees(settled, other) }
-      }
 
       telling = try all.first_where(clue => clue.crossing.count(rival) != clue.count)
       proof fewer_unused(all, clues, telling)
