@@ -69,7 +69,7 @@ action copy_link() {
 pub view Studio() {
   var pointed: Cell? = none
 
-  // These are the cells that no count can determine.
+  // No count can determine these cells. A second twin may put others in doubt too.
   live doubtful = cells.filter(cell => @twin is some(other) and other[cell] != @design[cell])
 
   <main class="bench">

@@ -149,7 +149,8 @@ pub fn find_fit(marks: Marks, clues: [Clue]) -> Stencils? {
   find_fit(trial, clues)
 }
 
-// Working on the clue that's nearest to being settled shows up a dead end soonest.
+// Working on the clue that's nearest to being settled shows up a dead end soonest. This order also
+// decides which counts a link opens, so it has to stay as it is.
 fn cell_to_try(bounds: Bounds, clues: [Clue]) -> Cell {
   proved require any clue in clues { not clue.open_cells(bounds).is_empty() }
   claim bounds.is_open(result)
