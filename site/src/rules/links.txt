@@ -34,3 +34,6 @@ lace-79ef776 A11=0 A14=3 A24=2 A25=0 A26=2 B12=0 B15=0 B27=4 C1=0 C2=2 C3=0 C5=4
 lace-7d40ad0 A25=0 A26=12 B12=0 B23=2 B27=3 C1=0 C2=0 C3=2 C7=2 C10=2 C18=2 C19=2 C21=2
 lace-62796d6 A7=0 A21=3 A25=6 A26=0 A27=6 B4=3 B15=0 B23=0 B27=8 C1=1 C2=1 C5=1 C19=1
 lace-4fe7dc6 A14=2 A16=0 A23=4 A27=6 B2=0 B8=2 B11=2 B15=0 C11=1 C14=1 C23=2 C24=4
+lace-506d4a3 A5=1 A6=0 A8=0 A10=0 A12=0 A14=0 A15=0 A16=0 A17=0 A18=0 A19=0 A21=0 A22=0 A23=0 A24=0 A25=0 A26=0 A27=0 B1=0 B12=0 B15=0 B16=0 B21=0 B24=0 B25=1 B26=0 B27=0 C5=0 C7=0 C8=0 C10=0 C11=0 C14=0 C16=0 C17=0 C18=0 C19=0 C20=0 C21=0 C26=0 C27=0
+lace-6a67ca3 A5=0 A6=0 A7=0 A8=0 A10=0 A12=0 A14=0 A15=0 A16=0 A17=0 A18=0 A19=0 A21=0 A22=0 A23=0 A24=0 A25=0 A26=0 A27=0 B1=0 B12=0 B15=0 B16=0 B21=0 B24=0 B25=1 B27=0 C5=0 C7=0 C8=0 C10=0 C11=0 C14=0 C16=0 C17=0 C18=0 C19=0 C20=0 C21=0 C23=0 C25=0 C26=0 C27=0
+lace-4033ca3 A6=0 A7=0 A10=0 A11=0 A12=0 A14=0 A16=0 A17=0 A18=0 A19=0 A22=0 A23=0 A24=0 A25=0 A26=0 A27=0 B12=0 B15=0 B16=0 B21=0 B24=1 B25=0 B27=0 C8=0 C10=0 C11=0 C12=0 C14=0 C15=0 C16=0 C17=0 C18=0 C19=0 C23=0 C24=0 C26=0 C27=0
