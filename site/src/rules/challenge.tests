@@ -1,5 +1,7 @@
+import random
+import ./grid { positions, tiles }
 import ./samples { counts_of }
-import ./stencils { stencils_from }
+import ./stencils { cell_at, is_echo, stencils_from }
 
 // A link holds only the stencils, so a change to the generator could give two friends different
 // counts, or change them under someone's saved marks.
@@ -50,5 +52,32 @@ test "links to laces of one or two pieces, which need dozens of counts, open in 
     "lace-472b180", "lace-5179780",
   ] {
     expect Challenge.named(name) is not none
+  }
+}
+
+// Each run of these two has about a second for each of its links.
+test "every lace of one piece opens in good time" {
+  set_time_limit(30s)
+  first = 27 * each(0..27)
+  for tile in tiles[first..first + 27] {
+    var design = [false; 27]
+    for cell in 0..27 { design[cell] = is_echo(cell, tile) }
+    expect Challenge.named(lace_code.encode(design))?.puzzle.solution == design
+  }
+}
+
+test "random sparse laces open in good time, or are refused for a twin" {
+  set_time_limit(30s)
+  most_kept = each(2..6)
+  var rng = random.new(most_kept)
+  for _ in 0..27 {
+    var design = [false; 27]
+    for scale in Scale.all {
+      kept = 1 + rng.below(most_kept)
+      for position in rng.sample(positions, kept) { design[cell_at(scale, position)] = true }
+    }
+
+    opened = Challenge.named(lace_code.encode(design))
+    expect (opened is none) == (puzzle.find_twin(design) is not none)
   }
 }
