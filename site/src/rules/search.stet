@@ -108,8 +108,23 @@ pub proof fn only_open_cells_matter(clue: Clue, marks: Marks, a: Stencils, b: St
   }
 }
 
+// Where several stencils fit, this says which comes first. That decides which counts a link opens,
+// so it has to stay as it is.
+spec fn first_in_order(marks: Marks, clues: [Clue]) -> Stencils? {
+  decreases marks.count(mark => mark == :open)
+
+  bounds = Bounds(marks)
+  if any clue in clues { not clue.is_in_reach(bounds) } { return none }
+  if fits(bounds.least, clues) { return bounds.least }
+  if every clue in clues { clue.open_cells(bounds).is_empty() } { return none }
+  cell = cell_to_try(bounds, clues)
+  if first_in_order(marks.with_item_at(cell, :kept), clues) is some(found) { return found }
+  first_in_order(marks.with_item_at(cell, :cut), clues)
+}
+
 // Returns stencils that agree with the marks and fit every clue, if there are any.
 pub fn find_fit(marks: Marks, clues: [Clue]) -> Stencils? {
+  claim result == first_in_order(marks, clues)
   claim if result is some(found) { agrees(marks, found) and fits(found, clues) }
   claim if result is none {
     every stencils: Stencils { not (agrees(marks, stencils) and fits(stencils, clues)) }
