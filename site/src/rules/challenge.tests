@@ -34,8 +34,8 @@ test "a link that's been sent goes on opening the same puzzle" {
 // never generated again.
 const links: Str = embed "links.txt"
 
-// Where reasoning gets stuck, the counts depend on which rival the search finds first, and no claim
-// says which that is.
+// Where reasoning gets stuck, the counts depend on which rival comes first, and so on the order of
+// the cells, which no claim gives.
 test "links keep their counts, even those that were chosen by searching" {
   set_time_limit(120s)
   for line in links.lines() {

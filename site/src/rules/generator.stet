@@ -4,7 +4,7 @@ import ./deduction { Effort, clues_needed, contrary }
 import ./grid { Position, Strip, positions, strips }
 import ./marks { agrees, blank, mark_for }
 import ./puzzle { Puzzle, clues_on, count_alike, makes_a_puzzle }
-import ./search { Clue, find_fit, fits }
+import ./search { Clue, first_fit, fits }
 import ./stencils { Scale, Stencils, cell_at }
 
 pub const gentle = Effort { open_cells: 5 }
@@ -69,7 +69,7 @@ pub fn puzzle_for(solution: Stencils) -> Puzzle? {
       if fits(other, clues) { agrees(settled, other) }
     }
 
-    while find_fit(contrary(settled, cell, solution), clues) is some(rival) {
+    while first_fit(contrary(settled, cell, solution), clues) is some(rival) {
       decreases unused(all, clues)
 
       telling = try all.first_where(clue => clue.crossing.count(rival) != clue.count)

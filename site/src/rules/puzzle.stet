@@ -1,7 +1,7 @@
 // A puzzle: hidden stencils, and counts that no other stencils fit.
 import ./grid { Strip }
 import ./marks { agrees, blank, mark_for }
-import ./search { Clue, find_fit, fits }
+import ./search { Clue, first_fit, fits }
 import ./stencils { Scale, Stencils, is_empty, pieces_in }
 
 // Only this file can make a Puzzle, so whatever the page puts in front of a player keeps the rules.
@@ -83,7 +83,7 @@ pub fn find_rival(solution: Stencils, clues: [Clue]) -> Stencils? {
     }
 
     marks[cell] = mark_for(not solution[cell])
-    if find_fit(marks, clues) is some(rival) { return rival }
+    if first_fit(marks, clues) is some(rival) { return rival }
     marks[cell] = mark_for(solution[cell])
   }
 
