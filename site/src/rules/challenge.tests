@@ -30,8 +30,8 @@ test "a link that's been sent goes on opening the same puzzle" {
   expect challenge.first_marks() == blank
 }
 
-// Links to random laces and to three of one piece, with the counts that they open. This file is
-// never generated again.
+// Links to random laces and to six that take a long search, with the counts that they open. This
+// file is never generated again.
 const links: Str = embed "links.txt"
 
 // Where reasoning gets stuck, the counts depend on which rival comes first, and so on the order of

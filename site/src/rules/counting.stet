@@ -45,7 +45,12 @@ spec fn is_piece_of(stencils: Stencils, one: Part, tile: Tile) -> Bool {
 pub fn kept_among(stencils: Stencils, cells: [Cell]) -> Int { cells.count(cell => stencils[cell]) }
 
 pub fn Part.count(self, stencils: Stencils) -> Int {
-  kept_among(stencils, @large) * kept_among(stencils, @middle) * kept_among(stencils, @small)
+  // The search spends much of its time here, and a factor is often 0.
+  large = kept_among(stencils, @large)
+  if large == 0 { return 0 }
+  middle = kept_among(stencils, @middle)
+  if middle == 0 { return 0 }
+  large * middle * kept_among(stencils, @small)
 }
 
 // The cells that a strip crosses, sorted into parts by whether the large triangle and the middle

@@ -37,3 +37,6 @@ lace-4fe7dc6 A14=2 A16=0 A23=4 A27=6 B2=0 B8=2 B11=2 B15=0 C11=1 C14=1 C23=2 C24
 lace-506d4a3 A5=1 A6=0 A8=0 A10=0 A12=0 A14=0 A15=0 A16=0 A17=0 A18=0 A19=0 A21=0 A22=0 A23=0 A24=0 A25=0 A26=0 A27=0 B1=0 B12=0 B15=0 B16=0 B21=0 B24=0 B25=1 B26=0 B27=0 C5=0 C7=0 C8=0 C10=0 C11=0 C14=0 C16=0 C17=0 C18=0 C19=0 C20=0 C21=0 C26=0 C27=0
 lace-6a67ca3 A5=0 A6=0 A7=0 A8=0 A10=0 A12=0 A14=0 A15=0 A16=0 A17=0 A18=0 A19=0 A21=0 A22=0 A23=0 A24=0 A25=0 A26=0 A27=0 B1=0 B12=0 B15=0 B16=0 B21=0 B24=0 B25=1 B27=0 C5=0 C7=0 C8=0 C10=0 C11=0 C14=0 C16=0 C17=0 C18=0 C19=0 C20=0 C21=0 C23=0 C25=0 C26=0 C27=0
 lace-4033ca3 A6=0 A7=0 A10=0 A11=0 A12=0 A14=0 A16=0 A17=0 A18=0 A19=0 A22=0 A23=0 A24=0 A25=0 A26=0 A27=0 B12=0 B15=0 B16=0 B21=0 B24=1 B25=0 B27=0 C8=0 C10=0 C11=0 C12=0 C14=0 C15=0 C16=0 C17=0 C18=0 C19=0 C23=0 C24=0 C26=0 C27=0
+lace-43f20ca A3=0 A7=0 A16=4 A22=8 A24=8 A25=8 A26=2 B2=0 B12=2 B15=0 B16=2 B27=4 C5=0 C8=0 C10=3 C19=6 C21=6
+lace-3c218f2 A3=0 A7=0 A16=4 A22=4 A24=4 A25=4 A26=4 B2=0 B12=2 B15=2 B27=3 C5=0 C8=0 C10=6 C19=6 C21=2
+lace-61e08ca A3=0 A7=0 A16=3 A22=6 A24=2 A25=6 A26=2 B1=0 B2=0 B12=2 B15=0 B16=2 B27=6 C5=0 C10=2 C19=4 C21=2
