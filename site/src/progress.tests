@@ -146,3 +146,15 @@ test "a puzzle can be solved whatever count of hints was saved" {
   enter(tab, "#####.#.#")
   expect tab.is_visible("Solved")
 }
+
+test "a hint that's asked for again is counted once" {
+  tab = open_tab("/?play=gentle-1")
+  for step in ["Hint", "Close the hint", "Hint"] { tab.click(step) }
+  tab.reload()
+  tab.click("Hint")
+  expect tab.is_visible("Look at strip B2. It settles a cell by itself.")
+  for step in ["Show me", "Mark it", "Hint"] { tab.click(step) }
+  expect stencil(tab) == "????????#"
+  enter(tab, "##.####.? #...##### #######..")
+  expect tab.has_text(css(".solved"), "You found it with 2 hints.")
+}
