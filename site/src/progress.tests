@@ -1,4 +1,5 @@
 import json
+import random
 import test_tabs { BrowserTab, css, open_tab }
 import ./rules/marks { Mark, marks_of }
 import ./rules/stencils { stencils_from }
@@ -157,4 +158,40 @@ test "a hint that's asked for again is counted once" {
   expect stencil(tab) == "????????#"
   enter(tab, "##.####.? #...##### #######..")
   expect tab.has_text(css(".solved"), "You found it with 2 hints.")
+}
+
+type Action = hint | click | start_over | reload | change_tabs | hint_elsewhere
+
+fn saved_hints(tab: BrowserTab, name: Str) -> Int? {
+  (try json.try_decode<Progress>(try tab.stored(:local, "progress"))).records.get(name)?.hints
+}
+
+test "a hint is counted just when the marks differ from those of the puzzle's last counted hint" {
+  set_time_limit(120s)
+  var rng = random.new(each(1, 2))
+  tabs = [open_tab("/?play=warmup-1"), open_tab("/?play=warmup-1")]
+  elsewhere = open_tab("/?play=gentle-1")
+
+  // An older save doesn't say what its hints were about.
+  tabs[0].store(:local, "progress", `{"records": {"warmup-1": {"hints": 3}}}`)
+  var count = 3, side = 0
+  var counted_at: Text? = none
+  for _ in 0..40 {
+    tab = tabs[side]
+    match if rng.below(4) == 0 { Action.hint } else { Action.all[rng.below(Action.all.size)] } {
+      :hint => {
+        for step in ["Hint", "Close the hint"] { tab.click(step) }
+        if counted_at != stencil(tab) { count += 1 }
+        counted_at = stencil(tab)
+      }
+      // With only one cell in use, the same marks come round again.
+      :click => tab.click(cell(0))
+      :start_over => if not tab.is_disabled("Start over") { tab.click("Start over") }
+      :reload => tab.reload()
+      :change_tabs => side = 1 - side
+      :hint_elsewhere => for step in [cell(0), "Hint"] { elsewhere.click(step) }
+    }
+
+    expect saved_hints(tab, "warmup-1") == count
+  }
 }
