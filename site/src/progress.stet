@@ -8,6 +8,8 @@ import ./rules/stencils { Stencils }
 pub data Record {
   marks: Marks? = none,
   hints: Int = 0,
+  // The marks as they were at the last hint that was counted.
+  hinted_marks: Marks? = none,
   // The names of the strips whose counts have been split.
   splits: List<Text> = [],
   // A lace stays in the book once it's been found, even if its puzzle is started over.
@@ -28,10 +30,16 @@ pub fn Record.hints_taken(self, puzzle: Puzzle) -> Int {
   @hints.clamp(0, most_hints) + puzzle.clues.count(clue => @splits.has(clue.name()))
 }
 
-pub fn Record.count_hint(edit self) {
+// The same marks get the same hint, so asking again isn't counted.
+pub fn Record.count_hint(edit self, marks: Marks) {
+  spec is_repeat = old @hinted_marks == marks
   claim never panics
-  claim @hints > 0
+  claim if is_repeat { @hints == old @hints } else { @hints > 0 }
+  claim if not is_repeat and 0 <= old @hints <= most_hints { @hints == old @hints + 1 }
+  claim self == Record { ..old self, hints: @hints, hinted_marks: marks }
 
+  if @hinted_marks == marks { return }
+  @hinted_marks = marks
   @hints = @hints.clamp(0, most_hints) + 1
 }
 

@@ -195,3 +195,19 @@ test "a hint is counted just when the marks differ from those of the puzzle's la
     expect saved_hints(tab, "warmup-1") == count
   }
 }
+
+test "an older save keeps its marks, hints, splits and lace, and its next hint is counted" {
+  marks = `["kept"` + `,"open"`.repeat(26) + "]"
+  lace = json.encode(stencils_from("#####.#.# ##.##.#.# ######.##"))
+  record = `{"marks":` + marks + `,"hints":3,"splits":["B15"],"found":` + lace + "}"
+  tab = open_tab("/")
+  tab.store(:local, "progress", `{"records":{"warmup-1":` + record + `},"latest":"warmup-1"}`)
+  tab.visit("/?show=book")
+  for step in ["Warm-up 1, found", "Hint"] { tab.click(step) }
+  expect stencil(tab) == "#????????"
+
+  // The player has seen the hints and the split, so starting over doesn't forget them.
+  tab.click("Start over")
+  enter(tab, "#####.#.#")
+  expect tab.has_text(css(".solved"), "You found it with 5 hints.")
+}

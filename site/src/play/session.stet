@@ -100,7 +100,8 @@ pub helper sitting(challenge: Challenge) {
     found = hint_for(challenge.puzzle, @marks) else return
     if found.clues().last() is some(clue) { @chosen = clue.strip() }
     @hint = found
-    progress.change(challenge.name, (edit it) => it.count_hint())
+    asked_from = @marks
+    progress.change(challenge.name, (edit it) => it.count_hint(asked_from))
   }
 
   pub fn close_hint() {
