@@ -1,7 +1,8 @@
 import json
 import random
 import test_tabs { BrowserTab, css, open_tab }
-import ./rules/marks { Mark, marks_of }
+import ./rules/book { entries }
+import ./rules/marks { Mark, blank, marks_of }
 import ./rules/stencils { stencils_from }
 import ./steps { cell, enter, pin, stencil }
 
@@ -210,4 +211,31 @@ test "an older save keeps its marks, hints, splits and lace, and its next hint i
   tab.click("Start over")
   enter(tab, "#####.#.#")
   expect tab.has_text(css(".solved"), "You found it with 5 hints.")
+}
+
+test "a puzzle is begun just when its lace isn't found and it has a mark of the player's own" {
+  set_time_limit(120s)
+  var rng = random.new(1)
+  tab = open_tab("/?show=book")
+  for marked in 0..27 {
+    var forged = Progress {}
+    var labels = List<Text>()
+    for entry in entries {
+      // The first warm-up leaves the first stencil to find, and so on.
+      is_given = List.filled_by(27, at => entry.level == :warmup and at / 9 != entry.number - 1)
+      var marks = blank
+      for at in 0..27 {
+        if at == marked or is_given[at] { marks[at] = Mark.all[rng.below(3)] }
+      }
+
+      found = [none, none, some([false; 27]), some(entry.solution())][rng.below(4)]
+      forged.records[entry.name()] = Record { marks, hints: rng.below(2), splits: ["A1"], found }
+      is_marked = marks[marked] != :open and not is_given[marked]
+      state = if found == entry.solution() { "found" } else if is_marked { "begun" } else { "new" }
+      labels.push("{entry.title()}, {state}")
+    }
+
+    tab.store(:local, "progress", json.encode(forged))
+    expect tab.count(css(labels.map(label => "[aria-label='{label}']").join(", "))) == 39
+  }
 }
