@@ -32,7 +32,8 @@ pub view PatternBook() {
 view Swatch(entry: Entry) {
   live record = progress.record_of(entry.name())
   live has_lace = is_found(entry)
-  live state = if @has_lace { "found" } else if @record.marks is not none { "begun" } else { "new" }
+  live is_marked = @record.marks is some(marks) and entry.has_own_mark(marks)
+  live state = if @has_lace { "found" } else if @is_marked { "begun" } else { "new" }
 
   <a href="?play={entry.name()}" aria-label="{entry.title()}, {@state}" data-state={@state}>
     if @has_lace {
@@ -44,7 +45,7 @@ view Swatch(entry: Entry) {
       </svg>
     }
     <small>
-      if @record.marks is not none { "{entry.number} · {@state}" }
+      if @has_lace or @is_marked { "{entry.number} · {@state}" }
     </small>
   </a>
 }

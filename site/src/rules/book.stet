@@ -2,8 +2,9 @@
 import ./deduction { Effort }
 import ./generator { generate, puzzle_for }
 import ./grid { strips }
+import ./marks { Marks }
 import ./puzzle { Puzzle }
-import ./stencils { Scale, Stencils, stencils_from }
+import ./stencils { Scale, Stencils, cells, scale_of, stencils_from }
 
 pub table Level | label: Str | size: Int | blurb: Str {
   warmup        | "Warm-up"  | 3         | "Two stencils are given. Find the third."
@@ -74,4 +75,10 @@ const any_one_strip = Effort { open_cells: 27 }
 // A warm-up leaves only one stencil to find, and each leaves a different one.
 pub fn Entry.given(self) -> List<Scale> {
   Scale.all.filter(scale => @level == :warmup and Int(scale) != @number - 1)
+}
+
+// Saved marks include the given stencils, which aren't the player's own.
+pub fn Entry.has_own_mark(self, marks: Marks) -> Bool {
+  given = @given()
+  cells.any(cell => marks[cell] != :open and not given.has(scale_of(cell)))
 }
