@@ -126,3 +126,13 @@ test "a link to a lace of one piece opens in good time, and so does the front pa
     tab.close()
   }
 }
+
+test "a link in capitals shares its marks with the one that the studio writes" {
+  tab = open_tab("/?play=lace-30e435d")
+  tab.click(cell(0))
+  tab.visit("/?play=lace-30E435D")
+  expect stencil(tab) == "#????????"
+  tab.click(cell(9))
+  tab.visit("/?play=lace-30e435d")
+  expect [stencil(tab), stencil(tab, first: 9)] == ["#????????", "#????????"]
+}
