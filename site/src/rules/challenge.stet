@@ -60,3 +60,11 @@ pub proof fn hints_can_be_followed(challenge: Challenge, saved: Marks) {
     not challenge.is_given(hint.cell)
   }
 }
+
+// Progress is saved under a challenge's name, so links with the same answer have to share one.
+pub proof fn links_share_progress(one: Str, other: Str) {
+  require Entry.named(one) is none and Entry.named(other) is none
+  claim if Challenge.named(one) is some(a) and Challenge.named(other) is some(b) {
+    a.name == b.name or a.puzzle.solution != b.puzzle.solution
+  }
+}

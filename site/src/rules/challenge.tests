@@ -1,7 +1,7 @@
 import random
 import ./grid { positions, tiles }
 import ./samples { counts_of }
-import ./stencils { cell_at, is_echo, stencils_from }
+import ./stencils { Stencils, cell_at, is_echo, stencils_from }
 
 // A link holds only the stencils, so a change to the generator could give two friends different
 // counts, or change them under someone's saved marks.
@@ -80,4 +80,23 @@ test "random sparse laces open in good time, or are refused for a twin" {
     opened = Challenge.named(lace_code.encode(design))
     expect (opened is none) == (puzzle.find_twin(design) is not none)
   }
+}
+
+test "however a link is spelled, it's saved under the studio's spelling" (
+  design: Stencils,
+  is_capital: [Bool; 7],
+) {
+  set_time_limit(120s)
+  written = lace_code.encode(design)
+  var spelled = "lace-"
+  for at in 0..7 {
+    digit = written[5 + at..6 + at]
+    spelled.add(if is_capital[at] { digit.upper_ascii() } else { digit })
+  }
+
+  expect Challenge.named(spelled)?.name == puzzle_for(design).map(_ => written)
+}
+
+test "capitals are refused anywhere but in a link's digits" {
+  expect Challenge.named(each("LACE-30E435D", "Lace-30e435d", "Gentle-1", "GENTLE-1")) is none
 }
