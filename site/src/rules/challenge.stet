@@ -25,11 +25,16 @@ pub fn Challenge.new(entry: Entry) -> Challenge {
   }
 }
 
-// A name is either an entry's in the book, or the code of a lace that someone designed.
+// A name is either an entry's in the book, or the code of a lace that someone designed. A code
+// may have capitals, and is given the spelling that the studio writes.
 pub fn Challenge.named(name: Str) -> Challenge? {
   if Entry.named(name) is some(entry) { return Challenge(entry) }
   design = try lace_code.decode(name)
-  Challenge { name, title: "A handmade lace", puzzle: try puzzle_for(design) }
+  Challenge {
+    name: lace_code.encode(design),
+    title: "A handmade lace",
+    puzzle: try puzzle_for(design),
+  }
 }
 
 pub fn Challenge.is_given(self, cell: Cell) -> Bool { @given.has(scale_of(cell)) }
