@@ -4,7 +4,7 @@ import ./deduction {
 }
 import ./generator
 import ./grid { position_name }
-import ./marks { Bounds, Marks, agrees, mark_for }
+import ./marks { Bounds, Marks, agrees, blank, mark_for }
 import ./puzzle { Puzzle }
 import ./search { Clue, find_fit, fits }
 import ./stencils { Cell, Stencils, pieces_in, position_of, scale_of }
@@ -116,6 +116,42 @@ fn is_possible(marks: Marks, clues: [Clue], count: Int) -> Bool {
   var supposed: List<Clue> = copy clues
   supposed[clues.size - 1].count = count
   find_fit(marks, supposed) is not none
+}
+
+// The marks of someone who started from blank, and has followed this many hints.
+spec fn after_hints(puzzle: Puzzle, taken: Int) -> Marks {
+  if taken <= 0 { return blank }
+  marks = after_hints(puzzle, taken - 1)
+  hint = hint_for(puzzle, marks) else return marks
+  marks.with_item_at(hint.cell, mark_for(hint.is_kept))
+}
+
+// Whether someone who follows only hints is ever told that there's no short argument.
+pub fn takes_trial_and_error(puzzle: Puzzle) -> Bool {
+  claim result == any taken in 0..27 {
+    hint_for(puzzle, after_hints(puzzle, taken)) is some(hint) and hint.reason is :no_short_argument
+  }
+
+  // If not, hints solve the puzzle with a reason for every cell.
+  claim result or every taken in 0..27 {
+    hint_for(puzzle, after_hints(puzzle, taken)) is some(hint) and hint.reason is :forced(_, _)
+  }
+
+  claim result or every cell in 0..27 {
+    after_hints(puzzle, 27)[cell] == mark_for(puzzle.solution[cell])
+  }
+
+  var marks = blank
+  for taken in 0..27 {
+    invariant marks == after_hints(puzzle, taken) and agrees(marks, puzzle.solution)
+    invariant marks.count(mark => mark == :open) == 27 - taken
+
+    hint = hint_for(puzzle, marks) else panic("each hint marks only one cell")
+    if hint.reason is :no_short_argument { return true }
+    marks[hint.cell] = mark_for(hint.is_kept)
+  }
+
+  false
 }
 
 pub fn Hint.clues(self) -> List<Clue> {

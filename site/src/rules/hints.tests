@@ -2,7 +2,7 @@ import ./book { entries }
 import ./grid { strips }
 import ./marks { blank, marks_of }
 import ./samples { pascal }
-import ./stencils { Stencils }
+import ./stencils { Stencils, stencils_from }
 
 expect shortfall([4], 6).text() == "exactly 4"
 expect shortfall([0, 2, 4], 6).text() == "at most 4"
@@ -53,13 +53,26 @@ test "a hint from two strips gives both of their parts in the argument" {
 test "hints finish any handmade puzzle, even one that takes trial and error" (design: Stencils) {
   set_time_limit(120s)
   puzzle = generator.puzzle_for(design) else return
-  var marks = blank
+  var marks = blank, has_guessed = false
   while hint_for(puzzle, marks) is some(hint) {
     expect hint.explanation().ends_with(if design[hint.cell] { "is kept." } else { "is cut." })
+    if hint.nudge().contains("no short argument") { has_guessed = true }
     marks[hint.cell] = mark_for(hint.is_kept)
   }
 
   expect marks == marks_of(design)
+  expect takes_trial_and_error(puzzle) == has_guessed
+}
+
+test "a dense design can take trial and error, and a sparse one needn't" {
+  (picture, expected) = each(
+    ("..##..##. ######..# .#.######", true),
+    ("#.##..##. ######..# .#.######", false),
+    ("#........ #........ #........", false),
+    ("#........ ..#...... ..#......", true),
+  )
+  puzzle = generator.puzzle_for(stencils_from(picture)) else panic("it has no twin")
+  expect takes_trial_and_error(puzzle) == expected
 }
 
 test "a hint names the cell that it means" {
