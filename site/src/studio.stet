@@ -3,16 +3,18 @@ import browser
 import icons { Icon }
 import random
 import storage
+import worker
 import extra/undo
 import widgets/toasts
 import ./drawing/lace { Lace }
 import ./drawing/stencil_editor { Move, StencilEditor }
 import ./rules/design { Design }
-import ./rules/generator { random_stencils }
+import ./rules/generator { puzzle_for, random_stencils }
+import ./rules/hints { takes_trial_and_error }
 import ./rules/lace_code
 import ./rules/marks { marks_of }
 import ./rules/puzzle { find_twin }
-import ./rules/stencils { Cell, cells, piece_product, stencils_from }
+import ./rules/stencils { Cell, Stencils, cells, piece_product, stencils_from }
 import ./undo_buttons { UndoButtons }
 
 const first_design =
@@ -102,17 +104,52 @@ pub view Studio() {
   </main>
 }
 
+// It names its design, so that it's never shown for another.
+data Verdict { design: Stencils, needs_warning: Bool }
+
+fn judge(stencils: Stencils) -> Verdict {
+  puzzle = puzzle_for(stencils) else panic("a design with no twin makes a puzzle")
+  Verdict { design: stencils, needs_warning: takes_trial_and_error(puzzle) }
+}
+
 view Sharing() {
+  var latest: Verdict? = none
+
+  // This is none until the design that's shown has been judged.
+  live needs_warning = if @latest is some(verdict) and verdict.design == @design {
+    some(verdict.needs_warning)
+  } else {
+    none
+  }
+
+  // That can take most of a second, so it's done in a worker if one can be loaded.
+  task judge_design {
+    run while @twin is none
+    restart on @design
+
+    stencils = @design
+    @latest = await worker.run(() => judge(stencils)) else judge(stencils)
+  }
+
   <section class="panel">
     if @twin is none {
       <h3>"Set it as a puzzle"</h3>
       <p>"Whoever opens the link sees only some counts, which no other stencils fit."</p>
       <div class="row">
-        <button class="primary" on.click={copy_link()}>
+        // A link with no warning says that hints solve it, so it waits for the verdict.
+        <button class="primary" disabled={@needs_warning is none} on.click={copy_link()}>
           <Icon name={icons.link}/>"Copy the link"
         </button>
-        <a class="button" href="?play={@name}">"Play it"</a>
+        if @needs_warning is none {
+          <button disabled>"Play it"</button>
+          <span class="muted">"Checking…"</span>
+        } else {
+          <a class="button" href="?play={@name}">"Play it"</a>
+        }
       </div>
+      <p class="warning" role="status">
+        if @needs_warning == true { "This puzzle has one answer, but takes trial and error." }
+      </p>
     } else {
       <h3>"This lace has a twin"</h3>
       <p>

@@ -22,6 +22,7 @@ test "a stencil's last cell can't be cut" {
 test "a friend who opens the link gets a puzzle whose answer is the design" {
   tab = open_tab("/?show=studio")
   tab.click(cell(4))
+  wait(1s)
   tab.click("Copy the link")
   link = tab.copied() else ""
   (start, query) = link.cut('?')
@@ -40,13 +41,15 @@ test "the page reads and writes the link to the lace with every cell kept" {
 
   tab.click("Studio")
   for number in [9, 13, 17, 20, 23, 25] { tab.click(cell(number)) }
+  wait(1s)
   tab.click("Copy the link")
   expect (tab.copied() else "").ends_with("?play=lace-30e435d")
 }
 
 test "a lace with a twin isn't offered as a puzzle, and the cells in doubt are outlined" {
   tab = open_tab("/?show=studio")
-  expect tab.is_visible("Play it")
+  wait(1s)
+  expect tab.is_visible(css("a", text: "Play it"))
   for number in [23, 24, 25] { tab.click(cell(number)) }
   expect stencil(tab, first: 18) == "##.###.##"
   expect tab.is_visible("This lace has a twin") and not tab.is_visible("Play it")
@@ -99,7 +102,8 @@ test "a saved design with an empty stencil gives way to the first design" {
   // Without a reload, the page hears of it as another tab's save.
   if each(false, true) { tab.reload() }
   expect tab.is_visible("This lace has 9 × 6 × 6 = 324 pieces.")
-  expect tab.is_visible("Play it")
+  wait(1s)
+  expect tab.is_visible(css("a", text: "Play it"))
 }
 
 test "a saved design with one cell in each stencil is loaded" {
@@ -153,6 +157,78 @@ test "Undo and Redo reach each design that a tab has shown since another tab cha
       expect design_in(shown) == trail[at]
       expect shown.is_disabled("Undo") == (number != author or at == 0)
       expect shown.is_disabled("Redo") == (number != author or at == trail.size - 1)
+    }
+  }
+}
+
+const warning = "This puzzle has one answer, but takes trial and error."
+
+fn save_design(tab: BrowserTab, picture: Str) {
+  tab.store(:local, "design", "\{\"stencils\": {json.encode(stencils_from(picture))}}")
+}
+
+// The link that's offered, if any, and whether there's a warning.
+fn offer(tab: BrowserTab) -> (Text?, Bool) {
+  play = css("a", text: "Play it")
+  link = if tab.count(play) > 0 { tab.attribute(play, "href") } else { none }
+  can_copy = tab.is_visible("Copy the link") and not tab.is_disabled("Copy the link")
+  expect can_copy == (link is not none)
+  (link, tab.is_visible(warning))
+}
+
+test "the warning follows the design, and no link is offered until it's been judged" {
+  tab = open_tab("/?show=studio")
+  save_design(tab, "..##..##. ######..# .#.######")
+  wait(1s)
+  expect offer(tab) == (some("?play=lace-5788be4"), true)
+  tab.click(cell(0))
+  expect offer(tab) == (none, false)
+  wait(1s)
+  expect offer(tab) == (some("?play=lace-26a4887"), false)
+  tab.click("Undo")
+  expect offer(tab) == (none, false) and tab.is_visible("Checking…")
+  wait(1s)
+  expect offer(tab) == (some("?play=lace-5788be4"), true) and not tab.is_visible("Checking…")
+}
+
+test "only a design that takes trial and error has the warning" {
+  (picture, has_link, has_warning) = each(
+    ("#........ #........ #........", true, false),
+    ("#........ ..#...... ..#......", true, true),
+    ("######### ######### ##.###.##", false, false),
+  )
+  tab = open_tab("/?show=studio")
+  wait(1s)
+  expect offer(tab) == (some("?play=lace-50a9d5d"), false)
+
+  // A warning mustn't be left over from the design before.
+  for shown in ["..##..##. ######..# .#.######", picture] {
+    save_design(tab, shown)
+    wait(1s)
+  }
+
+  (link, is_warned) = offer(tab)
+  expect (link is not none) == has_link and is_warned == has_warning
+  expect tab.is_visible("This lace has a twin") != has_link
+}
+
+test "two tabs that change a design while it's being judged never show another's verdict" {
+  set_time_limit(120s)
+  var rng = random.new(1)
+  tabs = [open_tab("/?show=studio"), open_tab("/?show=studio")]
+  save_design(tabs[0], "..##..##. ######..# .#.######")
+  var last_judged: Text? = none
+  for turn in 0..20 {
+    tabs[rng.below(2)].click(cell(0))
+    is_hard = turn % 2 == 1
+    link: Text = if is_hard { "?play=lace-5788be4" } else { "?play=lace-26a4887" }
+
+    // In a test, a worker takes 10 ms.
+    pause = [0ms, 6ms, 1s][rng.below(3)]
+    wait(pause)
+    if pause == 1s { last_judged = link }
+    for tab in tabs {
+      expect offer(tab) == if last_judged == link { (some(link), is_hard) } else { (none, false) }
     }
   }
 }
