@@ -67,10 +67,12 @@ test "another tab's save ends Undo, Redo and a hint just when it changes this ta
 
 test "a save that can't be read is treated as a fresh start" {
   tab = open_tab("/")
-  tab.store(:local, "progress", `{"records": {"warmup-1": {"marks": ["kept"]}}}`)
+  damaged = `{"records": {"warmup-1": {"marks": ["kept"]}}}`
+  tab.store(:local, "progress", damaged)
   tab.reload()
   tab.click(cell(1))
   expect stencil(tab) == "?#???????"
+  expect tab.stored(:local, "progress.unread") == damaged
 }
 
 test "the puzzle can be played when nothing can be saved" {
