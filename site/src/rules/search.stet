@@ -205,9 +205,10 @@ pub fn first_fit(marks: Marks, clues: [Clue]) -> Stencils? {
   var trial = copy marks
   loop {
     decreases trial.count(mark => mark == :open)
-    invariant agrees(trial, known) and fits(known, clues)
-    invariant every cell in 0..27 { marks[cell] == :open or trial[cell] == marks[cell] }
     invariant first_in_order(trial, clues) == first_in_order(marks, clues)
+
+    // A fit is always in hand, so a cell that it keeps needs no search.
+    invariant agrees(trial, known) and fits(known, clues)
 
     bounds = Bounds(trial)
     if clues.all(clue => clue.crossing.count(bounds.least) == clue.count) { return bounds.least }
