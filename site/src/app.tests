@@ -106,25 +106,20 @@ test "on a phone, a hint is brought into view" {
   expect card.y + card.height < 561.0
 }
 
-// Tests can't count steps, so this goes by the clock. It opens each puzzle three times.
-test "a link to a lace of one piece opens in good time, and so does the front page after it" {
+// Drawing takes most of this test's time, so rules/challenge.tests times these links more closely.
+test "a link to a lace of one piece opens with its pins, and the front page resumes it" {
   set_time_limit(30s)
-  links: List<(Str, Int, List<Str>)> = [
-    ("lace-506d4a3", 41, ["A5", "B25"]),
-    ("lace-6a67ca3", 43, ["B25"]),
-    ("lace-4033ca3", 37, ["B24"]),
-  ]
-  for (name, pins, ones) in links {
-    tab = open_tab("/?play={name}")
-    counts = tab.texts(css(".pin"))
-    expect counts.size == pins and counts.count(count => count == "0") == pins - ones.size
-    for strip in ones { expect tab.texts(pin(strip)) == ["1"] }
-    tab.click(cell(0))
-    tab.visit("/")
-    tab.reload()
-    expect tab.texts(css(".pin")) == counts and stencil(tab) == "#????????"
-    tab.close()
-  }
+  (name, pins, ones) =
+    each(("lace-506d4a3", 41, "A5 B25"), ("lace-6a67ca3", 43, "B25"), ("lace-4033ca3", 37, "B24"))
+  strips = ones.words().list()
+  tab = open_tab("/?play={name}")
+  counts = tab.texts(css(".pin"))
+  expect counts.size == pins and counts.count(count => count == "0") == pins - strips.size
+  for strip in strips { expect tab.texts(pin(strip)) == ["1"] }
+  tab.click(cell(0))
+  tab.visit("/")
+  tab.reload()
+  expect tab.texts(css(".pin")) == counts and stencil(tab) == "#????????"
 }
 
 test "a link in capitals shares its marks with the one that the studio writes" {
