@@ -78,9 +78,10 @@ pub fn Crossing.count(self, stencils: Stencils) -> Int {
   total(@parts, stencils)
 }
 
-// Each part's product is the number of pieces in that part.
+// Each part's product is the number of pieces in that part, and together they make the count.
 pub proof fn parts_count_their_own(crossing: Crossing, stencils: Stencils) {
   claim every one in crossing.parts { one.count(stencils) == pieces_in_part(stencils, one) }
+  claim crossing.parts.sum(one => one.count(stencils)) == pieces_in(stencils, crossing.strip)
 
   part_counts_its_own(stencils, crossing.strip, false, false)
   part_counts_its_own(stencils, crossing.strip, false, true)
