@@ -1,0 +1,82 @@
+import random
+import ./book { entries }
+import ./generator { puzzle_for, random_stencils }
+import ./grid { strips }
+import ./marks { Bounds, Marks }
+import ./search { Clue }
+import ./stencils { Cell, stencils_from }
+
+const fiendish_12 = "#.#.##.## ##.#####. #.######."
+const gentle_1 = "##.####.# #...##### #######.."
+
+fn level_with(picture: Str, pins: Str) -> Difficulty? {
+  names = pins.words().list()
+  pinned = strips.filter(strip => names.has(strip.name()))
+  Puzzle.of(stencils_from(picture), pinned).map(puzzle => difficulty_of(puzzle))
+}
+
+test level_with {
+  fiendish_12, "A6 B9 C2 C4 C16 C19"                 => some(:fiendish)
+  // This needs a strip with all nine open cells.
+  fiendish_12, "A6 A14 B9 C2 C4 C16 C19"             => some(:tricky)
+  fiendish_12, "A6 B9 C4 C16 C19"                    => some(:trial_and_error)
+  gentle_1, "A3 A8 A10 B2 B11 B14 B19 C2 C6 C19 C27" => some(:gentle)
+  gentle_1, "A3 A8 A10 B2 B11 B19 C2 C6 C19 C27"     => some(:gentle)
+  // These need a strip with six open cells, and one with ten.
+  gentle_1, "A3 A8 A10 B11 B14 B19 C2 C6 C19 C27"    => some(:tricky)
+  gentle_1, "A3 A10 B2 B11 B14 B19 C2 C6 C19 C27"    => some(:trial_and_error)
+}
+
+test "the book's puzzles have the levels that it gives them" {
+  entry = entries[each(3..39)]
+  expect difficulty_of(entry.puzzle()).label == entry.level.label
+}
+
+// The cells that are the same in every way of marking a strip's open cells that meets its count.
+fn settled_by(clue: Clue, marks: Marks, open: [Cell]) -> List<Cell> {
+  var seen = Set<(Cell, Bool)>()
+  for choice in 0..1 << open.size {
+    var stencils = Bounds(marks).least
+    for bit, cell in open { stencils[cell] = ((choice >> bit) & 1) == 1 }
+    if clue.crossing.count(stencils) != clue.count { continue }
+    for cell in open { seen.add((cell, stencils[cell])) }
+  }
+
+  open.filter(cell => seen.has((cell, true)) != seen.has((cell, false)))
+}
+
+// This takes the strips in another order than the code does, and uses no search.
+fn plainly_solved(puzzle: Puzzle, most_open: Int) -> Bool {
+  var marks = blank
+  loop {
+    before = copy marks
+    for clue in reverse puzzle.clues {
+      open = clue.open_cells(Bounds(marks))
+      if open.size > most_open { continue }
+      for cell in settled_by(clue, marks, open) { marks[cell] = mark_for(puzzle.solution[cell]) }
+    }
+
+    if marks == before { return not marks.has(:open) }
+  }
+}
+
+test "levels agree with a plain model, as a puzzle's pins are taken away" {
+  set_time_limit(120s)
+  var rng = random.new(1)
+  var seen = Set<Difficulty>()
+  for _ in 0..25 {
+    solution = random_stencils(edit rng)
+    var pinned = (puzzle_for(solution) else continue).clues.map(clue => clue.strip())
+    rng.shuffle(edit pinned)
+    while Puzzle.of(solution, pinned) is some(puzzle) {
+      level = difficulty_of(puzzle)
+      expect (level == :gentle) == plainly_solved(puzzle, 5)
+      expect (level is :gentle | :tricky) == plainly_solved(puzzle, 9)
+      expect (level == :trial_and_error) == takes_trial_and_error(puzzle)
+      seen.add(level)
+      _ = pinned.pop()
+    }
+  }
+
+  expect seen.size == 4
+}
