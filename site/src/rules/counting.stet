@@ -1,7 +1,9 @@
 // Counting a strip without visiting its tiles. The count is a sum of four parts, each of which is a
 // product of one small number from each stencil. The solver and the hints both rest on this.
 import ./grid { Band, Corner, Position, Strip, Tile, band, points_down, positions, turned }
-import ./stencils { Cell, Scale, Stencils, cell_at, is_piece, is_within, pieces_in, remains }
+import ./stencils {
+  Cell, Scale, Stencils, cell_at, is_piece, is_within, pieces_in, remains, scale_of,
+}
 
 part lemmas/counting
 part lemmas/parts
@@ -97,6 +99,13 @@ pub proof fn parts_divide_strip(crossing: Crossing, tile: Tile) {
   part_holds(crossing.strip, false, true, tile)
   part_holds(crossing.strip, true, false, tile)
   part_holds(crossing.strip, true, true, tile)
+}
+
+// Each of a part's three groups has cells of its own stencil only.
+pub proof fn groups_keep_to_their_stencils(crossing: Crossing, scale: Scale) {
+  claim every one in crossing.parts {
+    every cell in one.cells(scale) { scale_of(cell) == scale }
+  }
 }
 
 // Keeping more cells never makes a count smaller.

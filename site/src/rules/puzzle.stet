@@ -2,6 +2,7 @@
 import ./grid { Strip }
 import ./marks { agrees, blank, mark_for }
 import ./search { Clue, first_fit, fits }
+import ./sieve { has_rival }
 import ./stencils { Scale, Stencils, is_empty, pieces_in }
 
 // Only this file can make a Puzzle, so whatever the page puts in front of a player keeps the rules.
@@ -46,7 +47,7 @@ pub fn Puzzle.of(solution: Stencils, strips: [Strip]) -> Puzzle? {
 
   clues = clues_on(solution, strips)
   if Scale.all.any(scale => is_empty(solution, scale)) { return none }
-  if find_rival(solution, clues) is not none { return none }
+  if has_rival(solution, clues) { return none }
   Puzzle { solution, clues }
 }
 

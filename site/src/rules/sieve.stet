@@ -1,0 +1,212 @@
+// Decides whether some counts have only one answer, in good time whichever strips they're on.
+//
+// search.stet marks a cell at a time, and a long strip tells it little until most are marked. This
+// takes a count at a time. It sorts each stencil's patterns into the few kinds that the strip can
+// tell apart, and goes on with each choice of three kinds that makes the count.
+import ./counting { groups_keep_to_their_stencils, kept_among }
+import ./search { Clue, fits }
+import ./stencils { Cell, Scale, Stencils, cell_at, scale_of, pieces_in, position_of }
+
+part lemmas/sieve
+
+// One stencil, with a bit for each position that it keeps.
+type Pattern = Int where 0 <= it < 512
+
+const all_patterns: List<Pattern> = List.filled_by(512, i => i)
+
+fn keeps(pattern: Pattern, cell: Cell) -> Bool { ((pattern >> position_of(cell)) & 1) == 1 }
+
+fn stencils_of(large: Pattern, middle: Pattern, small: Pattern) -> Stencils {
+  claim every cell in 0..27 {
+    result[cell] == keeps([large, middle, small][cell / 9], cell)
+  }
+
+  var stencils = [false; 27]
+  for cell in 0..27 {
+    stencils[cell] = keeps([large, middle, small][cell / 9], cell)
+  }
+
+  stencils
+}
+
+// What one stencil gives to each of a strip's four products.
+type Factors = [Int; 4]
+
+fn factors_of(pattern: Pattern, scale: Scale, clue: Clue) -> Factors {
+  claim every at in 0..4 {
+    result[at] == clue.crossing.parts[at].cells(scale).count(cell => keeps(pattern, cell))
+  }
+
+  var factors = [0; 4]
+  for at, one in clue.crossing.parts {
+    factors[at] = one.cells(scale).count(cell => keeps(pattern, cell))
+  }
+
+  factors
+}
+
+fn count_from(large: Factors, middle: Factors, small: Factors) -> Int {
+  large[0] * middle[0] * small[0]
+    + large[1] * middle[1] * small[1]
+    + large[2] * middle[2] * small[2]
+    + large[3] * middle[3] * small[3]
+}
+
+// The patterns that a strip can't tell apart.
+data Kind { factors: Factors, patterns: List<Pattern> }
+
+spec fn are_kinds_of(kinds: [Kind], patterns: [Pattern], scale: Scale, clue: Clue) -> Bool {
+  (every pattern in patterns {
+    any kind in kinds { kind.patterns.has(pattern) }
+  })
+    and every kind in kinds {
+      every pattern in kind.patterns {
+        patterns.has(pattern) and factors_of(pattern, scale, clue) == kind.factors
+      }
+    }
+}
+
+fn kinds_of(patterns: [Pattern], scale: Scale, clue: Clue) -> List<Kind> {
+  claim are_kinds_of(result, patterns, scale, clue)
+
+  var kinds = List<Kind>()
+  for done, pattern in patterns {
+    invariant are_kinds_of(kinds, patterns[..done], scale, clue)
+
+    factors = factors_of(pattern, scale, clue)
+    if kinds.find_where(kind => kind.factors == factors) is some(at) {
+      kinds[at].patterns.push(pattern)
+    } else {
+      kinds.push(Kind { factors, patterns: [pattern] })
+    }
+  }
+
+  kinds
+}
+
+// Whether any stencils but the solution fit the clues.
+pub fn has_rival(solution: Stencils, clues: [Clue]) -> Bool {
+  claim result == any other: Stencils { other != solution and fits(other, clues) }
+  claim terminates
+
+  // Starting with the counts that let least through leaves least for the others to sort.
+  ranked = clues.map(clue => (ways_to_meet(clue), clue)).sorted_by(it => it.0).map(it => it.1)
+  prove every other: Stencils { fits(other, ranked) == fits(other, clues) }
+  prove every pattern: Pattern { all_patterns.has(pattern) } by {
+    prove all_patterns[pattern] == pattern
+  }
+
+  has_rival_among(all_patterns, all_patterns, all_patterns, ranked, solution)
+}
+
+spec fn is_among(
+  stencils: Stencils,
+  larges: [Pattern],
+  middles: [Pattern],
+  smalls: [Pattern],
+) -> Bool {
+  larges.has(pattern_of(stencils, :large))
+    and middles.has(pattern_of(stencils, :middle))
+    and smalls.has(pattern_of(stencils, :small))
+}
+
+spec fn rules_out(
+  larges: [Pattern],
+  middles: [Pattern],
+  smalls: [Pattern],
+  clues: [Clue],
+  solution: Stencils,
+) -> Bool {
+  every other: Stencils {
+    if is_among(other, larges, middles, smalls) and fits(other, clues) { other == solution }
+  }
+}
+
+fn has_rival_among(
+  larges: [Pattern],
+  middles: [Pattern],
+  smalls: [Pattern],
+  clues: [Clue],
+  solution: Stencils,
+) -> Bool {
+  claim result != rules_out(larges, middles, smalls, clues, solution)
+
+  clue = clues.first() else return has_another(larges, middles, smalls, solution)
+  prove every other: Stencils { counts_rightly(other, clue) } by {
+    factors_make_the_count(other, clue)
+  }
+
+  large_kinds = kinds_of(larges, :large, clue)
+  middle_kinds = kinds_of(middles, :middle, clue)
+  small_kinds = kinds_of(smalls, :small, clue)
+  for i, large in large_kinds {
+    invariant every done in large_kinds[..i] {
+      rules_out(done.patterns, middles, smalls, clues, solution)
+    }
+
+    for j, middle in middle_kinds {
+      invariant every done in middle_kinds[..j] {
+        rules_out(large.patterns, done.patterns, smalls, clues, solution)
+      }
+
+      for k, small in small_kinds {
+        invariant every done in small_kinds[..k] {
+          rules_out(large.patterns, middle.patterns, done.patterns, clues, solution)
+        }
+
+        if count_from(large.factors, middle.factors, small.factors) != clue.count { continue }
+        if has_rival_among(large.patterns, middle.patterns, small.patterns, clues[1..], solution) {
+          return true
+        }
+      }
+    }
+  }
+
+  false
+}
+
+fn has_another(
+  larges: [Pattern],
+  middles: [Pattern],
+  smalls: [Pattern],
+  solution: Stencils,
+) -> Bool {
+  claim result == any other: Stencils {
+    is_among(other, larges, middles, smalls) and other != solution
+  }
+
+  prove every other: Stencils {
+    stencils_of(pattern_of(other, :large), pattern_of(other, :middle), pattern_of(other, :small))
+      == other
+  } by {
+    has_patterns(other)
+  }
+
+  for large in larges {
+    for middle in middles {
+      for small in smalls {
+        proof patterns_come_back(large, middle, small)
+        if stencils_of(large, middle, small) != solution { return true }
+      }
+    }
+  }
+
+  false
+}
+
+// How many of all the sets of stencils have this count.
+fn ways_to_meet(clue: Clue) -> Int {
+  middle_kinds = kinds_of(all_patterns, :middle, clue)
+  small_kinds = kinds_of(all_patterns, :small, clue)
+  var ways = 0
+  for large in kinds_of(all_patterns, :large, clue) {
+    for middle in middle_kinds {
+      for small in small_kinds {
+        if count_from(large.factors, middle.factors, small.factors) != clue.count { continue }
+        ways += large.patterns.size * middle.patterns.size * small.patterns.size
+      }
+    }
+  }
+
+  ways
+}
