@@ -1,5 +1,5 @@
 import test_tabs { css, open_tab, wait }
-import ./steps { cell, enter, pin, stencil, tiles_in }
+import ./steps { cell, enter, pin, six_pins, stencil, tiles_in }
 
 with test_tabs
 
@@ -130,4 +130,25 @@ test "a link in capitals shares its marks with the one that the studio writes" {
   tab.click(cell(9))
   tab.visit("/?play=lace-30e435d")
   expect [stencil(tab), stencil(tab, first: 9)] == ["#????????", "#????????"]
+}
+
+test "every spelling of a link with pins shares its marks, and no other puzzle does" {
+  set_time_limit(120s)
+  tab = open_tab("/?play=lace-4EAA43F-c19-C16-b9-A6-C4-c2")
+  expect tab.texts(css(".pin")) == ["8", "12", "2", "6", "4", "20"]
+  tab.click(cell(0))
+  for address in ["/?play={six_pins}", "/"] {
+    tab.visit(address)
+    expect stencil(tab) == "#????????" and tab.count(css(".pin")) == 6
+  }
+
+  for (name, pins) in [("fiendish-12", 6), ("lace-4eaa43f", 11), ("{six_pins}-A14", 7)] {
+    tab.visit("/?play={name}")
+    expect tab.count(css(".cell.open")) == 27 and tab.count(css(".pin")) == pins
+  }
+}
+
+test "a link with bad pins is refused like any other" {
+  name = each("lace-4eaa43f-A6-B9-C2-C4-C16", "{six_pins}-c19", "{six_pins}-", "gentle-1-A3")
+  expect open_tab("/?play={name}").is_visible("That link doesn’t lead to a puzzle")
 }

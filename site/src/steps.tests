@@ -1,6 +1,9 @@
 // Steps that the page tests share.
 import test_tabs { BrowserTab, css }
 
+// Fiendish 12's lace and pins, as a link.
+pub const six_pins = "lace-4eaa43f-A6-B9-C2-C4-C16-C19"
+
 pub fn cell(number: Int) -> Text { css("#cell-{number}") }
 
 pub fn pin(strip: Str) -> Text { css("[data-strip={strip}] text") }

@@ -2,9 +2,9 @@
 import ./book { Entry }
 import ./generator { puzzle_for }
 import ./hints { hint_for }
-import ./lace_code
+import ./link { Link }
 import ./marks { Marks, agrees, blank, mark_for }
-import ./puzzle { Puzzle }
+import ./puzzle { Puzzle, makes_a_puzzle }
 import ./stencils { Cell, Scale, scale_of }
 
 pub data Challenge {
@@ -25,15 +25,38 @@ pub fn Challenge.new(entry: Entry) -> Challenge {
   }
 }
 
-// A name is either an entry's in the book, or the code of a lace that someone designed. A code
-// may have capitals, and is given the spelling that the studio writes.
+// A name is either an entry's in the book, or a link. A link has many spellings, and is given the
+// one that the page writes.
 pub fn Challenge.named(name: Str) -> Challenge? {
   if Entry.named(name) is some(entry) { return Challenge(entry) }
-  design = try lace_code.decode(name)
+  Challenge.linked(try Link.read(name))
+}
+
+pub fn Challenge.linked(link: Link) -> Challenge? {
+  claim if result is some(challenge) {
+    challenge.name == link.text()
+      and challenge.puzzle.solution == link.stencils
+      and challenge.given.is_empty()
+  }
+
+  // A link with pins opens exactly those, and just when only one set of stencils fits them.
+  claim link.pins.is_empty() or (result is not none) == makes_a_puzzle(link.stencils, link.pins)
+  claim if result is some(challenge) and not link.pins.is_empty() {
+    challenge.puzzle.clues.map(clue => clue.strip()) == link.pins
+  }
+
+  if link.pins.is_empty() {
+    return Challenge {
+      name: link.text(),
+      title: "A handmade lace",
+      puzzle: try puzzle_for(link.stencils),
+    }
+  }
+
   Challenge {
-    name: lace_code.encode(design),
-    title: "A handmade lace",
-    puzzle: try puzzle_for(design),
+    name: link.text(),
+    title: "A dealt lace",
+    puzzle: try Puzzle.of(link.stencils, link.pins),
   }
 }
 
@@ -66,10 +89,13 @@ pub proof fn hints_can_be_followed(challenge: Challenge, saved: Marks) {
   }
 }
 
-// Progress is saved under a challenge's name, so links with the same answer have to share one.
+// Progress is saved under a challenge's name, so links with the same answer and the same pins have
+// to share one.
 pub proof fn links_share_progress(one: Str, other: Str) {
   require Entry.named(one) is none and Entry.named(other) is none
   claim if Challenge.named(one) is some(a) and Challenge.named(other) is some(b) {
-    a.name == b.name or a.puzzle.solution != b.puzzle.solution
+    a.name == b.name
+      or a.puzzle.solution != b.puzzle.solution
+      or Link.read(one)?.pins != Link.read(other)?.pins
   }
 }

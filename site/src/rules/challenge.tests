@@ -1,5 +1,6 @@
 import random
-import ./grid { positions, tiles }
+import ./grid { positions, strips, tiles }
+import ./lace_code
 import ./samples { counts_of }
 import ./stencils { Stencils, cell_at, is_echo, stencils_from }
 
@@ -97,6 +98,33 @@ test "however a link is spelled, it's saved under the studio's spelling" (
   expect Challenge.named(spelled)?.name == puzzle_for(design).map(_ => written)
 }
 
-test "capitals are refused anywhere but in a link's digits" {
+test "capitals are refused anywhere but in a link's digits and pins" {
   expect Challenge.named(each("LACE-30E435D", "Lace-30e435d", "Gentle-1", "GENTLE-1")) is none
+}
+
+test "a link with pins opens exactly those pins" {
+  (pins, counts) = each(
+    ("-A6-B9-C2-C4-C16-C19", "A6=8 B9=12 C2=2 C4=6 C16=4 C19=20"),
+    ("-A6-A14-B9-C2-C4-C16-C19", "A6=8 A14=4 B9=12 C2=2 C4=6 C16=4 C19=20"),
+    ("-A6-B9-C4-C16-C19", "A6=8 B9=12 C4=6 C16=4 C19=20"),
+  )
+  challenge = Challenge.named("lace-4eaa43f{pins}") else panic("it has one answer")
+  expect challenge.name == "lace-4eaa43f{pins}" and counts_of(challenge.puzzle) == counts
+  expect challenge.puzzle.solution == stencils_from("#.#.##.## ##.#####. #.######.")
+  expect challenge.first_marks() == blank
+}
+
+test "pins that other stencils also fit are refused, and so is an empty stencil" {
+  every_pin = strips.map(strip => "-{strip.name()}").join("")
+  expect Challenge.named("lace-4eaa43f{every_pin}")?.puzzle.clues.size == 81
+  expect Challenge.named("lace-59a435d{every_pin}") is none
+  expect Challenge.named("lace-4eaa43f-A6-B9-C2-C4-C16") is none
+  expect Challenge.named("lace-3c72b51-A3-A8-B2-B11-B14-B19-C2-C6-C19-C27") is none
+}
+
+// Only this lace of one piece misses all of these strips, but so does any with an empty stencil.
+test "pins that are all 0 are refused" {
+  stencils = stencils_from("#........ #........ #........")
+  pins = strips.filter(strip => not strip.holds(tiles[0]))
+  expect Challenge.linked(Link { stencils, pins }) is none
 }
