@@ -95,8 +95,12 @@ h1, h2, h3 { margin: 0; font-family: var(--font-heading); font-weight: 500 }
 
 .tools { display: grid; grid-template-columns: minmax(0, 1fr); gap: 0.9rem; padding-top: 0.5rem }
 
-.toolbar { display: flex; align-items: center; gap: 0.25rem }
+.toolbar { display: flex; flex-wrap: wrap; align-items: center; justify-content: end; gap: 0.25rem }
 .toolbar h2 { flex: 1; font-size: 1.6rem }
+
+/* A title with a level has a row to itself, so that nothing moves when the level comes. */
+.toolbar hgroup { display: flex; flex: 100%; align-items: center; gap: 0.6rem }
+.toolbar hgroup h2 { flex: none }
 
 .panel {
   display: grid;

@@ -8,9 +8,10 @@ import extra/undo
 import widgets/toasts
 import ./drawing/lace { Lace }
 import ./drawing/stencil_editor { Move, StencilEditor }
+import ./level_badge { LevelBadge }
 import ./rules/design { Design }
+import ./rules/difficulty { Difficulty, difficulty_of }
 import ./rules/generator { puzzle_for, random_stencils }
-import ./rules/hints { takes_trial_and_error }
 import ./rules/lace_code
 import ./rules/marks { marks_of }
 import ./rules/puzzle { find_twin }
@@ -105,19 +106,19 @@ pub view Studio() {
 }
 
 // It names its design, so that it's never shown for another.
-data Verdict { design: Stencils, needs_warning: Bool }
+data Verdict { design: Stencils, level: Difficulty }
 
 fn judge(stencils: Stencils) -> Verdict {
   puzzle = puzzle_for(stencils) else panic("a design with no twin makes a puzzle")
-  Verdict { design: stencils, needs_warning: takes_trial_and_error(puzzle) }
+  Verdict { design: stencils, level: difficulty_of(puzzle) }
 }
 
 view Sharing() {
   var latest: Verdict? = none
 
   // This is none until the design that's shown has been judged.
-  live needs_warning = if @latest is some(verdict) and verdict.design == @design {
-    some(verdict.needs_warning)
+  live level = if @latest is some(verdict) and verdict.design == @design {
+    some(verdict.level)
   } else {
     none
   }
@@ -137,18 +138,19 @@ view Sharing() {
       <p>"Whoever opens the link sees only some counts, which no other stencils fit."</p>
       <div class="row">
         // A link with no warning says that hints solve it, so it waits for the verdict.
-        <button class="primary" disabled={@needs_warning is none} on.click={copy_link()}>
+        <button class="primary" disabled={@level is none} on.click={copy_link()}>
           <Icon name={icons.link}/>"Copy the link"
         </button>
-        if @needs_warning is none {
+        if @level is some(level) {
+          <a class="button" href="?play={@name}">"Play it"</a>
+          <LevelBadge level={level}/>
+        } else {
           <button disabled>"Play it"</button>
           <span class="muted">"Checking…"</span>
-        } else {
-          <a class="button" href="?play={@name}">"Play it"</a>
         }
       </div>
       <p class="warning" role="status">
-        if @needs_warning == true { "This puzzle has one answer, but takes trial and error." }
+        if @level == :trial_and_error { "This puzzle has one answer, but takes trial and error." }
       </p>
     } else {
       <h3>"This lace has a twin"</h3>

@@ -232,3 +232,17 @@ test "two tabs that change a design while it's being judged never show another's
     }
   }
 }
+
+test "a design's level is beside its link, which stays plain" {
+  tab = open_tab("/?show=studio")
+  for (picture, name, level) in [
+    ("#.#.##.## ##.#####. #.######.", "lace-4eaa43f", "Tricky"),
+    ("######### ######### #########", "lace-30e435d", "Gentle"),
+    ("..##..##. ######..# .#.######", "lace-5788be4", "Trial and error"),
+  ] {
+    save_design(tab, picture)
+    expect tab.count(css(".level")) == 0
+    wait(1s)
+    expect tab.texts(css(".level")) == [level] and offer(tab).0 == "?play={name}"
+  }
+}

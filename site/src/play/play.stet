@@ -1,11 +1,14 @@
 // The screen on which a puzzle is solved.
 import icons { Icon }
+import worker
 import widgets/shortcuts
 import ../drawing/lace { Lace, Spotlight }
 import ../drawing/pins { Pins }
 import ../drawing/stencil_editor { StencilEditor }
+import ../level_badge { LevelBadge }
 import ../rules/challenge { Challenge }
 import ../rules/counting { Part }
+import ../rules/difficulty { Difficulty, difficulty_of }
 import ../rules/stencils { Cell }
 import ../undo_buttons { UndoButtons }
 import ./hint_card { HintCard }
@@ -50,6 +53,15 @@ pub view Play(challenge: Challenge, children: view()) {
 view Bench(challenge: Challenge, game: sitting) {
   var pointed: Cell? = none
   var pointed_part: Part? = none
+  var level: Difficulty? = none
+
+  // This is done in a worker if one can be loaded, so that a link opens without waiting for it.
+  task judge_level {
+    run while not challenge.is_in_book
+
+    puzzle = challenge.puzzle
+    @level = await worker.run(() => difficulty_of(puzzle)) else difficulty_of(puzzle)
+  }
 
   task forget_part {
     restart on game.chosen
@@ -76,7 +88,7 @@ view Bench(challenge: Challenge, game: sitting) {
       </Lace>
     </div>
     <div class="tools">
-      <Toolbar title={challenge.title} game={game}/>
+      <Toolbar challenge={challenge} level={@level} game={game}/>
       <StencilEditor
         marks={game.marks}
         cycle={[:open, :kept, :cut]}
@@ -103,9 +115,16 @@ view Bench(challenge: Challenge, game: sitting) {
   </main>
 }
 
-view Toolbar(title: Str, game: sitting) {
+view Toolbar(challenge: Challenge, level: Difficulty?, game: sitting) {
   <div class="toolbar">
-    <h2>{title}</h2>
+    if challenge.is_in_book {
+      <h2>{challenge.title}</h2>
+    } else {
+      <hgroup>
+        <h2>{challenge.title}</h2>
+        if level is some(known) { <LevelBadge level={known}/> }
+      </hgroup>
+    }
     <UndoButtons
       can_undo={game.can_undo}
       can_redo={game.can_redo}

@@ -1,5 +1,6 @@
-import test_tabs { css, open_tab }
-import ../steps { cell, enter, stencil, tiles_in }
+import test_tabs { css, open_tab, wait }
+import ../rules/grid { strips }
+import ../steps { cell, enter, six_pins, stencil, tiles_in }
 
 with test_tabs
 
@@ -107,4 +108,21 @@ test "tiles, echoes and pins are drawn in their places" {
   // A1's pin stands to the left of the tip.
   expect tab.attribute(css("[data-strip=A1] .shaft"), "points") == "-35.0,8.7 -5.0,8.7"
   expect tab.attribute(css("[data-strip=A1] circle"), "cx") == "-35"
+}
+
+test "a puzzle outside the book has its level beside its title, and one in the book doesn't" {
+  set_time_limit(120s)
+  tab = open_tab("/")
+  for (name, level) in [
+    ("lace-3c72b51-A3-A8-A10-B2-B11-B14-B19-C2-C6-C19-C27", "Gentle"),
+    (six_pins, "Fiendish"),
+    ("lace-4eaa43f", "Tricky"),
+    ("lace-4eaa43f-A6-B9-C4-C16-C19", "Trial and error"),
+    ("lace-4eaa43f{strips.map(strip => "-{strip.name()}").join("")}", "Tricky"),
+    ("fiendish-12", ""),
+  ] {
+    tab.visit("/?play={name}")
+    wait(1s)
+    expect tab.texts(css("h2 + .level")).join(", ") == level
+  }
 }

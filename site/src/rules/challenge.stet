@@ -12,6 +12,7 @@ pub data Challenge {
   title: Text,
   puzzle: Puzzle,
   given: List<Scale> = [],
+  is_in_book: Bool = false,
   next: Entry? = none,
 }
 
@@ -21,6 +22,7 @@ pub fn Challenge.new(entry: Entry) -> Challenge {
     title: entry.title(),
     puzzle: entry.puzzle(),
     given: entry.given(),
+    is_in_book: true,
     next: entry.next(),
   }
 }

@@ -1,0 +1,10 @@
+.level {
+  --tint: var(--gauze);
+  background: color-mix(in srgb, var(--tint) 16%, transparent);
+  color: var(--tint);
+  white-space: nowrap;
+}
+
+.gentle { --tint: var(--small) }
+.tricky { --tint: var(--middle) }
+.fiendish { --tint: var(--large) }
