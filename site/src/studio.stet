@@ -1,5 +1,4 @@
 // Where someone cuts a lace of their own, and turns it into a puzzle for a friend.
-import browser
 import icons { Icon }
 import random
 import storage
@@ -16,6 +15,7 @@ import ./rules/lace_code
 import ./rules/marks { marks_of }
 import ./rules/puzzle { find_twin }
 import ./rules/stencils { Cell, Stencils, cells, piece_product, stencils_from }
+import ./sharing
 import ./undo_buttons { UndoButtons }
 
 const first_design =
@@ -56,17 +56,6 @@ fn cut_or_keep(move: Move) {
 fn shuffle() {
   var rng = random.new(Random.bytes(8).load_le64(0))
   change_to(Design.of(random_stencils(edit rng)) else panic("a shuffle cuts only a few cells"))
-}
-
-action copy_link() {
-  skip if running
-
-  link = "{browser.window.origin}{browser.window.location.pathname}?play={@name}"
-  if await Clipboard.write(link) {
-    toasts.show("Link copied.", kind: :success)
-  } else {
-    toasts.show("That couldn’t be copied. Choose “Play it”, and copy the address.", kind: :warning)
-  }
 }
 
 pub view Studio() {
@@ -138,7 +127,11 @@ view Sharing() {
       <p>"Whoever opens the link sees only some counts, which no other stencils fit."</p>
       <div class="row">
         // A link with no warning says that hints solve it, so it waits for the verdict.
-        <button class="primary" disabled={@level is none} on.click={copy_link()}>
+        <button
+          class="primary"
+          disabled={@level is none}
+          on.click={sharing.copy_link(@name, "Choose “Play it”, and copy the address.")}
+        >
           <Icon name={icons.link}/>"Copy the link"
         </button>
         if @level is some(level) {

@@ -10,6 +10,7 @@ import ../rules/challenge { Challenge }
 import ../rules/counting { Part }
 import ../rules/difficulty { Difficulty, difficulty_of }
 import ../rules/stencils { Cell }
+import ../sharing { link_to }
 import ../undo_buttons { UndoButtons }
 import ./hint_card { HintCard }
 import ./legend { Legend }
@@ -139,6 +140,14 @@ view Toolbar(challenge: Challenge, level: Difficulty?, game: sitting) {
       on.click={game.start_over()}
     >
       <Icon name={icons.eraser}/>
+    </button>
+    <button
+      class="ghost icon"
+      aria-label="Copy the link"
+      data-tip="Copy the link"
+      on.click={sharing.copy_link(challenge.name, "The link is {link_to(challenge.name)}")}
+    >
+      <Icon name={icons.link}/>
     </button>
     <button disabled={game.is_solved} on.click={if game.hint is none { game.ask_for_hint() }}>
       <Icon name={icons.lightbulb}/>"Hint"
