@@ -37,15 +37,20 @@ pub fn random_stencils(edit rng: Rng) -> Stencils {
 pub fn generate(seed: Int, effort: Effort, beyond: Effort? = none) -> Puzzle {
   var rng = random.new(seed)
   loop {
-    solution = random_stencils(edit rng)
-    var clues = clues_needed(solution, shuffled_clues(solution, edit rng), effort) else continue
-    if beyond is some(lesser) {
-      clues = without_spares(solution, clues, effort)
-      if clues_needed(solution, clues, lesser) is not none { continue }
-    }
-
-    if Puzzle.of(solution, in_order(clues)) is some(puzzle) { return puzzle }
+    if attempt(edit rng, effort, beyond) is some(puzzle) { return puzzle }
   }
+}
+
+// One try at that, with one random lace.
+pub fn attempt(edit rng: Rng, effort: Effort, beyond: Effort?) -> Puzzle? {
+  solution = random_stencils(edit rng)
+  var clues = try clues_needed(solution, shuffled_clues(solution, edit rng), effort)
+  if beyond is some(lesser) {
+    clues = without_spares(solution, clues, effort)
+    if clues_needed(solution, clues, lesser) is not none { return none }
+  }
+
+  Puzzle.of(solution, in_order(clues))
 }
 
 // Chooses counts for stencils that someone designed. It's none if one of the stencils is empty, or
