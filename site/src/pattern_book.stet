@@ -1,7 +1,9 @@
 // The list of puzzles, which fills up with lace as they're solved.
+import ./dealer { Dealer }
 import ./drawing/keepsake { Keepsake }
 import ./progress
 import ./rules/book { Entry, Level, entries }
+import ./rules/deal { Order }
 
 // A save may have been written by hand, so its lace only counts if it's the puzzle's own.
 fn is_found(entry: Entry) -> Bool {
@@ -16,6 +18,7 @@ pub view PatternBook() {
       <h2>"Pattern book"</h2>
       <p>"{@found} of {entries.size} laces found"</p>
     </hgroup>
+    <Dealer orders={Order.all} article="a new"/>
     for level in Level.all {
       <section>
         <hgroup><h3>{level.label}</h3><p>{level.blurb}</p></hgroup>

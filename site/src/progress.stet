@@ -50,6 +50,7 @@ Progress is Json
 live saved = storage.slot("progress", Progress {})
 
 pub live latest = @saved.value.latest
+pub live names = @saved.value.records.keys()
 
 pub fn record_of(name: Str) -> Record { @saved.value.records.get(name) else Record {} }
 

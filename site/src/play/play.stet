@@ -56,9 +56,10 @@ view Bench(challenge: Challenge, game: sitting) {
   var pointed_part: Part? = none
   var level: Difficulty? = none
 
-  // This is done in a worker if one can be loaded, so that a link opens without waiting for it.
+  // A puzzle that has no next one needs its level, to offer another. It's worked out in a worker if
+  // one can be loaded, so that a link opens without waiting for it.
   task judge_level {
-    run while not challenge.is_in_book
+    run while challenge.next is none
 
     puzzle = challenge.puzzle
     @level = await worker.run(() => difficulty_of(puzzle)) else difficulty_of(puzzle)
@@ -99,7 +100,7 @@ view Bench(challenge: Challenge, game: sitting) {
         on.point={@pointed = value}
       />
       if game.is_solved {
-        <SolvedCard challenge={challenge} hints={game.hints_taken}/>
+        <SolvedCard challenge={challenge} level={@level} hints={game.hints_taken}/>
       }
       if game.hint is some(hint) { <HintCard hint={hint} game={game}/> }
       if game.chosen_clue is some(clue) {

@@ -1,9 +1,13 @@
 // What's shown when a puzzle has been solved.
 import icons { Icon }
+import ../dealer { Dealer }
 import ../rules/challenge { Challenge }
+import ../rules/deal { another_after }
+import ../rules/difficulty { Difficulty }
 import ../rules/stencils { piece_product }
 
-pub view SolvedCard(challenge: Challenge, hints: Int) {
+// With a level, it offers another puzzle like this one.
+pub view SolvedCard(challenge: Challenge, level: Difficulty?, hints: Int) {
   live help = if hints == 0 { "without a hint" } else { "with {hints.with_noun("hint", "hints")}" }
 
   task come_into_view {
@@ -16,6 +20,9 @@ pub view SolvedCard(challenge: Challenge, hints: Int) {
     <p>
       "The lace has {piece_product(challenge.puzzle.solution)}, and no other stencils fit these counts. " "You found it {@help}."
     </p>
+    if level is some(known) {
+      <Dealer orders={[another_after(known)]} article="another" is_primary/>
+    }
     <div class="row">
       if challenge.next is some(next) {
         <a class="button primary" href="?play={next.name()}">
