@@ -25,7 +25,7 @@ pub view Dealer(orders: [Order], article: Str, is_primary: Bool = false) {
       }
 
       // Progress is read afresh, since another tab may have saved some meanwhile.
-      if tried is some(link) and is_fresh(link.stencils, progress.names) {
+      if tried is some(link) and is_fresh(link.stencils, progress.records.keys()) {
         @wanted = none
         router.push("?play={link.text()}")
         return

@@ -38,6 +38,9 @@ a {
 a:hover { border-color: var(--gauze) }
 small { min-height: 1lh }
 
+.beyond a { justify-items: center; padding-inline: 0.25rem }
+.beyond div > p { margin: 0.4rem 0 0 }
+
 .uncut { width: 100% }
 .uncut polygon { fill: var(--gauze); fill-opacity: 0.14; stroke-width: 0.5 }
 .uncut text { fill: var(--thread); font: 15px var(--font-heading); text-anchor: middle }

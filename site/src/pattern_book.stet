@@ -1,9 +1,14 @@
 // The list of puzzles, which fills up with lace as they're solved.
+import worker
+import ./beyond { Listing, listings_of }
 import ./dealer { Dealer }
 import ./drawing/keepsake { Keepsake }
+import ./level_badge { LevelBadge }
 import ./progress
 import ./rules/book { Entry, Level, entries }
+import ./rules/challenge { Challenge }
 import ./rules/deal { Order }
+import ./rules/difficulty { Difficulty, difficulty_of }
 
 // A save may have been written by hand, so its lace only counts if it's the puzzle's own.
 fn is_found(entry: Entry) -> Bool {
@@ -29,6 +34,7 @@ pub view PatternBook() {
         </ul>
       </section>
     }
+    <Beyond/>
   </main>
 }
 
@@ -42,13 +48,77 @@ view Swatch(entry: Entry) {
     if @has_lace {
       <Keepsake stencils={entry.solution()}/>
     } else {
-      <svg class="uncut" viewBox="-31 -1 62 54" aria-hidden="true">
-        <polygon points="0,0 30,52 -30,52"/>
-        <text y="40">"{entry.number}"</text>
-      </svg>
+      <Uncut sign="{entry.number}"/>
     }
     <small>
       if @has_lace or @is_marked { "{entry.number} · {@state}" }
     </small>
+  </a>
+}
+
+view Uncut(sign: Str) {
+  <svg class="uncut" viewBox="-31 -1 62 54" aria-hidden="true">
+    <polygon points="0,0 30,52 -30,52"/>
+    <text y="40">{sign}</text>
+  </svg>
+}
+
+// It's none if the name opens no puzzle.
+fn level_of(name: Str) -> Difficulty? { difficulty_of((try Challenge.named(name)).puzzle) }
+
+// The names that have been judged since the page was loaded.
+var levels = Map<Text, Difficulty?>()
+
+view Beyond() {
+  live listings = listings_of(progress.records, progress.recent)
+  live waiting = @listings.first_where(listing => not @levels.has(listing.name))
+  live has_any = @listings.any(listing => @levels.get(listing.name) is some(some(_)))
+
+  // One at a time, so that a deal doesn't have to wait for a worker.
+  task judge_names {
+    run while @waiting is not none
+
+    while @waiting is some(listing) {
+      name = copy listing.name
+      level = await worker.run(() => level_of(name)) else {
+        await sleep(1ms)
+        level_of(name)
+      }
+
+      @levels[name] = level
+    }
+  }
+
+  <section class="beyond" aria-busy={@waiting is not none}>
+    <hgroup><h3>"Beyond the book"</h3><p>"Dealt and handmade puzzles."</p></hgroup>
+    <div>
+      <ul>
+        for listing in @listings key listing.name {
+          if @levels.get(listing.name) is some(some(level)) {
+            <li><LooseSwatch listing={listing} level={level}/></li>
+          }
+        }
+      </ul>
+      if @waiting is not none {
+        <p class="muted">"Looking through your puzzles…"</p>
+      } else if not @has_any {
+        <p class="muted">
+          "Any dealt or handmade puzzle that you begin or solve will be kept here."
+        </p>
+      }
+    </div>
+  </section>
+}
+
+view LooseSwatch(listing: Listing, level: Difficulty) {
+  live state = if listing.lace is none { "begun" } else { "found" }
+
+  // The start of its link tells one begun puzzle from another.
+  live code = listing.name.first_bytes(12)
+
+  <a href="?play={listing.name}" aria-label="{@code}, {level.label}, {@state}" data-state={@state}>
+    if listing.lace is some(lace) { <Keepsake stencils={lace}/> } else { <Uncut sign="?"/> }
+    <LevelBadge level={level}/>
+    <small>{@code} <br/> {@state}</small>
   </a>
 }

@@ -1,5 +1,7 @@
-import test_tabs { BrowserTab, css, open_tab }
-import ./steps { cell, enter }
+import json
+import test_tabs { BrowserTab, css, open_tab, wait }
+import ./rules/stencils { stencils_from }
+import ./steps { cell, enter, six_pins, tiles_in }
 
 with test_tabs
 
@@ -24,4 +26,94 @@ test "a puzzle is new again once its marks are gone, unless its lace was found" 
   enter(tab, "#####.#.#")
   tab.click("Start over")
   expect swatch(shelf, "warmup-1") == ["Warm-up 1, found", "found", "1 · found"]
+}
+
+const when_empty = "Any dealt or handmade puzzle that you begin or solve will be kept here."
+const hard_lace = "..##..##. ######..# .#.######"
+
+// Each of the last section's puzzles, with its level, its state and whether it shows a lace.
+fn last_section(tab: BrowserTab) -> List<Text> {
+  wait(10s)
+  expect tab.texts(css("section:last-child h3")) == ["Beyond the book"]
+  count = tab.count(css(".beyond li"))
+  expect tab.is_visible(when_empty) == (count == 0)
+  List.filled_by(count, at => {
+    link = ".beyond li:nth-child({at + 1}) a"
+    href = tab.attribute(css(link), "href") else ""
+    state = tab.attribute(css(link), "data-state") else ""
+    expect tab.has_text(css("{link} small"), state)
+    lace = if tab.count(css("{link} .keepsake")) > 0 { " with lace" } else { "" }
+    "{href.replace("?play=", "")} {tab.texts(css("{link} .level"))[0]} {state}{lace}"
+  })
+}
+
+test "the last section lists begun puzzles and then found ones, latest first" {
+  set_time_limit(120s)
+  shelf = open_tab("/?show=book")
+  expect last_section(shelf).is_empty()
+  tab = open_tab("/?play={six_pins}")
+  tab.click(cell(0))
+  tab.visit("/?play=lace-30e435d")
+  tab.click(cell(0))
+  tab.visit("/?play=lace-5788be4")
+  enter(tab, hard_lace)
+  tab.visit("/?play=lace-3c72b51-A3-A8-A10-B2-B11-B14-B19-C2-C6-C19-C27")
+  tab.click("Pattern book")
+  expect tab.is_visible("0 of 39 laces found")
+  (full, six) = ("lace-30e435d Gentle begun", "{six_pins} Fiendish begun")
+  hard = "lace-5788be4 Trial and error found with lace"
+  expect last_section(tab) == [full, six, hard]
+  expect [1, 2].sum(path => tiles_in(tab, ".beyond .keepsake path:nth-child({path})")) == 4 * 7 * 7
+
+  // A hint changes no marks.
+  tab.click("lace-4eaa43f, Fiendish, begun")
+  tab.click("Hint")
+  expect last_section(shelf) == [full, six, hard]
+  tab.click(cell(1))
+  expect last_section(shelf) == [six, full, hard]
+  tab.click("Start over")
+  expect last_section(shelf) == [full, hard]
+
+  // A found lace stays found.
+  tab.visit("/?play=lace-5788be4")
+  tab.click("Start over")
+  expect last_section(shelf) == [full, hard]
+}
+
+const one_mark = `{"marks":["kept"` + `,"open"`.repeat(26) + "]}"
+
+fn found_record(picture: Str) -> Text { `{"found":` + json.encode(stencils_from(picture)) + "}" }
+
+// Writes a save in the form that it had before the last section was added.
+fn save_records(tab: BrowserTab, records: [(Text, Text)]) {
+  fields = records.map(((name, record)) => "\"{name}\":{record}").join(",")
+  tab.store(:local, "progress", `{"records":{` + fields + `},"latest":"lace-30e435d"}`)
+}
+
+test "an older save's puzzles are listed last, and names that open no puzzle aren't listed" {
+  set_time_limit(120s)
+  old: List<(Text, Text)> = [("lace-5788be4", found_record(hard_lace)), ("lace-30e435d", one_mark)]
+  listed: List<Text> = ["lace-30e435d Gentle begun", "lace-5788be4 Trial and error found with lace"]
+  tab = open_tab("/?show=book")
+  save_records(tab, old)
+  tab.reload()
+  expect last_section(tab) == listed
+
+  forged: List<(Text, Text)> = [
+    ("lace-4eaa43f-A6", one_mark),
+    ("lace-30E435D", one_mark),
+    ("lace-4eaa43f-B9-A6-C2-C4-C16-C19", one_mark),
+    ("lace-0000000", found_record("......... ......... .........")),
+    ("lace-4eaa43f", found_record(hard_lace)),
+    ("nonsense", one_mark),
+  ]
+  save_records(tab, forged)
+  expect last_section(tab).is_empty()
+  save_records(tab, old + forged)
+  expect last_section(tab) == listed
+
+  tab.visit("/?play=lace-4eaa43f")
+  tab.click(cell(0))
+  tab.click("Pattern book")
+  expect last_section(tab) == ["lace-4eaa43f Tricky begun", listed[0], listed[1]]
 }

@@ -43,20 +43,33 @@ pub fn Record.count_hint(edit self, marks: Marks) {
   @hints = @hints.clamp(0, most_hints) + 1
 }
 
-data Progress { records: Map<Text, Record> = Map(), latest: Text = "warmup-1" }
+data Progress {
+  records: Map<Text, Record> = Map(),
+  latest: Text = "warmup-1",
+  // Names, in the order that their marks last changed. An older save doesn't have this.
+  recent: List<Text> = [],
+}
 
 Progress is Json
 
 live saved = storage.slot("progress", Progress {})
 
 pub live latest = @saved.value.latest
-pub live names = @saved.value.records.keys()
+pub live records = @saved.value.records
+pub live recent = @saved.value.recent
 
 pub fn record_of(name: Str) -> Record { @saved.value.records.get(name) else Record {} }
 
 pub fn change(name: Str, make_change: pure fn(edit Record)) {
   @saved.change(it => {
-    make_change(edit it.records.get_or_insert(name, Record {}))
+    edit record = it.records.get_or_insert(name, Record {})
+    earlier = copy record.marks
+    make_change(edit record)
+    if record.marks != earlier {
+      it.recent.retain(other => other != name)
+      it.recent.push(name)
+    }
+
     it.latest = name
   })
 }
