@@ -2,19 +2,27 @@
 import ../rules/grid { Corner, Tile, tiles }
 import ../rules/marks { Marks, thread_of }
 import ../rules/stencils { Cell, is_echo, scale_of }
-import ./shapes { lace_center, line_across, outline, path_of, tile_points, tile_shape }
+import ./shapes {
+  Frame, lace_center, lace_frame, line_across, outline, path_of, tile_points, tile_shape,
+}
 
 const all_points: List<Text> = tiles.map(tile => tile_points(tile))
 
 // The tiles that the cell `echo` decides are picked out. The children are drawn over the lace, in
 // its coordinates.
-pub view Lace(marks: Marks, echo: Cell? = none, is_dyed: Bool = false, children: view()) {
+pub view Lace(
+  marks: Marks,
+  echo: Cell? = none,
+  is_dyed: Bool = false,
+  frame: Frame = lace_frame,
+  children: view(),
+) {
   live sure = tiles.count(tile => thread_of(marks, tile) == :sure)
 
   <svg
     class="lace"
     class.dyed={is_dyed}
-    viewBox="-340 -62 650 606"
+    viewBox={frame.view_box()}
     role="group"
     aria-label="The lace, with {@sure.with_noun("piece", "pieces")} sure to remain"
   >

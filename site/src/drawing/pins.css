@@ -1,20 +1,20 @@
-.pin {
+.pin, .shaft {
   --edge: var(--thread);
   --head: var(--thread);
   --figure: var(--pillow);
-  cursor: pointer;
-  outline: none;
 }
 
-.pin.met { --edge: #5f9a73; --head: #17302f; --figure: var(--met) }
-.pin.over, .pin.under { --edge: var(--wrong); --head: var(--wrong) }
+.pin { cursor: pointer; outline: none }
+
+.met { --edge: #5f9a73; --head: #17302f; --figure: var(--met) }
+.over, .under { --edge: var(--wrong); --head: var(--wrong) }
 
 circle { fill: var(--head); stroke: var(--edge); stroke-width: 1.5; paint-order: stroke }
 .shaft { stroke: var(--edge); stroke-width: 1.5; stroke-linecap: round }
 
 text {
   fill: var(--figure);
-  font-size: 17px;
+  font-size: calc(var(--head-radius) * 17 / 15);
   font-weight: 700;
   text-anchor: middle;
   dominant-baseline: central;
@@ -35,9 +35,8 @@ text {
 .pin.lit + .ribbon { opacity: 1 }
 .pin.lit circle { stroke: var(--focus); stroke-width: 7 }
 .pin:focus-visible circle { stroke: var(--middle); stroke-width: 8 }
-.pin.lit .shaft { stroke: var(--focus); stroke-width: 2.4 }
+.shaft.lit { stroke: var(--focus); stroke-width: 2.4 }
 
 @media (max-width: 32rem) {
-  circle { r: 17px }
-  text { font-size: 22px }
+  text { font-size: calc(var(--head-radius) * 22 / 17) }
 }

@@ -3,19 +3,29 @@ import ../rules/grid { Strip }
 import ../rules/marks { Marks }
 import ../rules/search { Clue }
 import ../rules/tally { standing_of }
-import ./shapes { outline, pin_for, pin_radius, strip_corners }
+import ./pinning { Pinning }
+import ./shapes { outline, strip_corners }
 
 // The strips in `lit` are outlined.
-pub view Pins(clues: [Clue], marks: Marks, lit: [Strip], on.choose: Strip) {
-  live pinned = clues.map(clue => clue.strip())
+pub view Pins(clues: [Clue], pinning: Pinning, marks: Marks, lit: [Strip], on.choose: Strip) {
+  // A shaft may pass a neighbor's head, so they all go underneath.
+  for at, clue in clues key clue.name() {
+    <polyline
+      class="shaft {standing_of(clue, marks).name}"
+      class.lit={lit.has(clue.strip())}
+      data-shaft={clue.name()}
+      points={outline([pinning.pins[at].head, pinning.pins[at].entry])}
+    />
+  }
 
-  for clue in clues key clue.name() {
+  for at, clue in clues key clue.name() {
     strip = clue.strip()
-    pin = pin_for(strip, @pinned)
+    pin = pinning.pins[at]
     standing = standing_of(clue, marks)
     <g
       class="pin {standing.name}"
       class.lit={lit.has(strip)}
+      style.--head-radius="{pinning.radius}px"
       data-strip={clue.name()}
       role="button"
       tabindex="0"
@@ -25,8 +35,7 @@ pub view Pins(clues: [Clue], marks: Marks, lit: [Strip], on.choose: Strip) {
       on.keydown.enter={on.choose(strip)}
       on.keydown.space.prevent={on.choose(strip)}
     >
-      <polyline class="shaft" points={outline([pin.head, pin.entry])}/>
-      <circle cx={pin.head.x} cy={pin.head.y} r={pin_radius}/>
+      <circle cx={pin.head.x} cy={pin.head.y} r={pinning.radius}/>
       <text x={pin.head.x} y={pin.head.y}>"{clue.count}"</text>
     </g>
     <polygon class="ribbon" points={outline(strip_corners(strip))}/>

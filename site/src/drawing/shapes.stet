@@ -82,16 +82,41 @@ pub fn strip_corners(strip: Strip) -> [Point; 4] {
   [near[0], near[1], far[1], far[0]]
 }
 
+// What a picture shows of the plane.
+pub data Frame { left: F64, top: F64, right: F64, bottom: F64 }
+
+// This leaves a margin round the lace for pins.
+pub const lace_frame = Frame { left: -340.0, top: -62.0, right: 310.0, bottom: 544.0 }
+
+pub fn Frame.width(self) -> F64 { @right - @left }
+
+pub fn Frame.view_box(self) -> Text {
+  [@left, @top, @width(), @bottom - @top].map(length => tenths(length)).join(" ")
+}
+
+// The frame, widened if need be to take in a circle.
+pub fn Frame.around(self, center: Point, radius: F64) -> Frame {
+  Frame {
+    left: min(@left, center.x - radius),
+    top: min(@top, center.y - radius),
+    right: max(@right, center.x + radius),
+    bottom: max(@bottom, center.y + radius),
+  }
+}
+
 pub const pin_radius = 15.0
 
 // A count is written on the head of a pin, which points along the middle of its strip.
 pub data Pin { head: Point, entry: Point }
 
-pub fn pin_for(strip: Strip, pinned: [Strip]) -> Pin {
+pub fn pin_for(strip: Strip, pinned: [Strip], longer: F64 = 68.0) -> Pin {
   // A head is wider than a strip, so of two that are side by side, one stands further out.
   is_crowded =
     pinned.any(other => other.corner == strip.corner and (other.row - strip.row).abs() == 1)
-  length = if is_crowded and strip.row % 2 == 1 { 68.0 } else { 30.0 }
+  pin_of_length(strip, if is_crowded and strip.row % 2 == 1 { longer } else { 30.0 })
+}
+
+pub fn pin_of_length(strip: Strip, length: F64) -> Pin {
   depth = F64(strip.row) + 0.5
   entry = line_across(strip.corner, depth)[0]
   Pin { head: rotated(strip.corner, -depth * side / 2.0 - length, depth * row_height), entry }

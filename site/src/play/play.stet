@@ -3,6 +3,7 @@ import icons { Icon }
 import worker
 import widgets/shortcuts
 import ../drawing/lace { Lace, Spotlight }
+import ../drawing/pinning { pinning_for }
 import ../drawing/pins { Pins }
 import ../drawing/stencil_editor { StencilEditor }
 import ../level_badge { LevelBadge }
@@ -27,6 +28,17 @@ pub live commands = [
   shortcuts.Command { id: Command.next_strip, label: "Next strip", keys: "n" },
   shortcuts.Command { id: Command.previous_strip, label: "Previous strip", keys: "p" },
 ]
+
+const narrow_window = "(max-width: 32rem)"
+
+var is_narrow = Window.matches_media(narrow_window)
+
+task follow_window {
+  loop {
+    await Window.wait_for(["resize"])
+    @is_narrow = Window.matches_media(narrow_window)
+  }
+}
 
 // The children are drawn above the puzzle, and the shortcuts work from there too.
 pub view Play(challenge: Challenge, children: view()) {
@@ -56,6 +68,8 @@ view Bench(challenge: Challenge, game: sitting) {
   var pointed_part: Part? = none
   var level: Difficulty? = none
 
+  live pinning = pinning_for(challenge.puzzle.clues.map(clue => clue.strip()), @is_narrow)
+
   // A puzzle that has no next one needs its level, to offer another. It's worked out in a worker if
   // one can be loaded, so that a link opens without waiting for it.
   task judge_level {
@@ -77,9 +91,11 @@ view Bench(challenge: Challenge, game: sitting) {
         marks={game.marks}
         echo={if not game.is_solved { @pointed } else { none }}
         is_dyed={game.is_solved}
+        frame={@pinning.frame}
       >
         <Pins
           clues={challenge.puzzle.clues}
+          pinning={@pinning}
           marks={game.marks}
           lit={game.lit_strips}
           on.choose={game.choose(value)}

@@ -106,7 +106,7 @@ test "tiles, echoes and pins are drawn in their places" {
   expect tab.attribute(css(".tile.sure"), "points") == "-80.0,140.2 -71.4,155.1 -88.6,155.1"
 
   // A1's pin stands to the left of the tip.
-  expect tab.attribute(css("[data-strip=A1] .shaft"), "points") == "-35.0,8.7 -5.0,8.7"
+  expect tab.attribute(css("[data-shaft=A1]"), "points") == "-35.0,8.7 -5.0,8.7"
   expect tab.attribute(css("[data-strip=A1] circle"), "cx") == "-35"
 }
 
