@@ -44,6 +44,12 @@ pub view Help(on.close) {
       "to cut it, and again to clear it. A right click goes the other way round."
     </p>
     <p>
+      "A pin has the " <b>"name"</b> " of its strip, such as B2, which it shows when you point at "
+      "it or choose it. The letter says which corner the strips are counted from: A from the top, "
+      "B from the right and C from the left. The number runs from 1 at that corner to 27 along "
+      "the opposite side, so B2 is the second strip from the right corner."
+    </p>
+    <p>
       "Click a pin to see its count as a " <b>"sum of products"</b> ". Short strips and prime "
       "numbers are good places to start. If you’re stuck, " <b>"Split"</b>
       " tells you what each product comes to, and " <b>"Hint"</b> " explains the next step."

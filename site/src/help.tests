@@ -10,6 +10,7 @@ test "the help shows a lace after each cut, and keeps the puzzle's keys out" wit
     )
   )
   expect pieces == [8 * 81, 8 * 6 * 9, 8 * 6 * 6]
+  expect tab.has_text(role(:dialog), "B2 is the second strip from the right corner")
   tab.press("h")
   tab.press("escape")
   expect tab.count(role(:dialog)) == 0 and tab.count(css(".hint")) == 0

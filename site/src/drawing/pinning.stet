@@ -11,6 +11,9 @@ const most_large_pins = 16
 // That's 24 pixels of the 351 that a screen of 390 has between its margins and a scroll bar.
 const least_share_of_width = 24.0 / 351.0
 
+// This leaves room for the ring round a chosen pin.
+const head_gap = 3.0
+
 pub fn pinning_for(pinned: [Strip], is_narrow: Bool) -> Pinning {
   if not is_narrow {
     return Pinning {
@@ -41,7 +44,7 @@ fn spread_out(pinned: [Strip], radius: F64) -> List<Pin> {
     var length = 1.5 * radius
     loop {
       pin = pin_of_length(strip, length)
-      if pins.all(other => other.head.distance(pin.head) >= 2.0 * radius + 2.0) {
+      if pins.all(other => other.head.distance(pin.head) >= 2.0 * radius + head_gap) {
         pins.push(pin)
         break
       }
@@ -57,4 +60,34 @@ fn framed(take pins: List<Pin>, radius: F64) -> Pinning {
   var frame = lace_frame
   for pin in pins { frame = frame.around(pin.head, radius) }
   Pinning { pins, radius, frame }
+}
+
+// A name is about as large as a head, and is given a circle of this many radii.
+const name_room = 1.15
+
+// Where to write the names of the pins at these positions, so that none covers a head or a name.
+pub fn Pinning.name_places(self, named: [Int]) -> List<Point> {
+  var places = List<Point>()
+  for at in named { places.push(@name_place(@pins[at], places)) }
+  places
+}
+
+// The nearest place that has room. There's always some on the lace itself.
+fn Pinning.name_place(self, pin: Pin, taken: [Point]) -> Point {
+  var distance = (1.2 + name_room) * @radius
+  loop {
+    // Beyond the head is best, and then further and further round it.
+    for twelfths in [0, 1, -1, 2, -2, 3, -3, 4, -4, 5, -5, 6] {
+      place = pin.beside_head(twelfths, distance)
+      if @has_room(place, taken) { return place }
+    }
+
+    distance += 4.0
+  }
+}
+
+fn Pinning.has_room(self, place: Point, taken: [Point]) -> Bool {
+  @frame.around(place, name_room * @radius) == @frame
+    and @pins.all(pin => pin.head.distance(place) >= (1.0 + name_room) * @radius)
+    and taken.all(other => other.distance(place) >= 2.0 * name_room * @radius)
 }

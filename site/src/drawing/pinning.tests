@@ -36,3 +36,22 @@ test "so are 16 pins that are scattered, or bunched together" (seed: u32) {
   chosen = rng.sample(List.filled_by(spread, at => strips[(first + at) % 81]), 16)
   expect_large_and_apart(strips.filter(strip => chosen.has(strip)))
 }
+
+test "names are in the frame, near their pins, and clear of every head and of one another" {
+  var rng = random.new(1)
+  for count in [6, 11, 16, 40, 81] {
+    for _ in 0..100 {
+      chosen = rng.sample(strips, count)
+      pinning = pinning_for(strips.filter(strip => chosen.has(strip)), rng.below(2) == 0)
+      Pinning { pins, radius, frame } = copy pinning
+      named = rng.sample(List.filled_by(count, at => at), 4)
+      places = pinning.name_places(named)
+      expect places[0].distance(pins[named[0]].head) < 8.0 * radius
+      for at, place in places {
+        expect frame.around(place, radius) == frame
+        for pin in pins { expect pin.head.distance(place) > 2.1 * radius }
+        for other in places[..at] { expect other.distance(place) > 2.2 * radius }
+      }
+    }
+  }
+}

@@ -37,6 +37,12 @@ text {
 .pin:focus-visible circle { stroke: var(--middle); stroke-width: 8 }
 .shaft.lit { stroke: var(--focus); stroke-width: 2.4 }
 
+.thread { stroke: var(--focus); stroke-width: 1.5 }
+.pin-name { --figure: var(--pillow); pointer-events: none }
+.pin-name rect { fill: var(--focus) }
+.pin-name text { font-size: 14px }
+
 @media (max-width: 32rem) {
   text { font-size: calc(var(--head-radius) * 22 / 17) }
+  .pin.lit circle, .pin:focus-visible circle { stroke-width: 6 }
 }

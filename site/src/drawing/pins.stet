@@ -4,11 +4,26 @@ import ../rules/marks { Marks }
 import ../rules/search { Clue }
 import ../rules/tally { standing_of }
 import ./pinning { Pinning }
-import ./shapes { outline, strip_corners }
+import ./shapes { Point, outline, strip_corners }
 
-// The strips in `lit` are outlined.
+// The strips in `lit` are outlined, and their pins show their names.
 pub view Pins(clues: [Clue], pinning: Pinning, marks: Marks, lit: [Strip], on.choose: Strip) {
-  // A shaft may pass a neighbor's head, so they all go underneath.
+  var pointed: Strip? = none
+  var focused: Strip? = none
+
+  // The lit ones come first, so that their names stay put as the pointer moves.
+  live named = List
+    .filled_by(clues.size, at => at)
+    .filter(at => lit.has(clues[at].strip()) or [@focused, @pointed].has(clues[at].strip()))
+    .sorted_by(at => not lit.has(clues[at].strip()))
+
+  live places = pinning.name_places(@named)
+
+  // A shaft, or the thread to a name, may pass a neighbor's head, so they all go underneath.
+  for at, place in @places key at {
+    <polyline class="thread" points={outline([pinning.pins[@named[at]].head, place])}/>
+  }
+
   for at, clue in clues key clue.name() {
     <polyline
       class="shaft {standing_of(clue, marks).name}"
@@ -31,6 +46,10 @@ pub view Pins(clues: [Clue], pinning: Pinning, marks: Marks, lit: [Strip], on.ch
       tabindex="0"
       aria-label="Strip {clue.name()} has {clue.count}, {standing.label}"
       aria-pressed={lit.has(strip)}
+      on.pointerenter={@pointed = strip}
+      on.pointerleave={@pointed = none}
+      on.focus={@focused = strip}
+      on.blur={@focused = none}
       on.click={on.choose(strip)}
       on.keydown.enter={on.choose(strip)}
       on.keydown.space.prevent={on.choose(strip)}
@@ -40,4 +59,20 @@ pub view Pins(clues: [Clue], pinning: Pinning, marks: Marks, lit: [Strip], on.ch
     </g>
     <polygon class="ribbon" points={outline(strip_corners(strip))}/>
   }
+
+  for at, place in @places key at {
+    <Name name={clues[@named[at]].name()} place={place} size={pinning.radius}/>
+  }
+}
+
+// A pin's label already gives its name to a screen reader.
+view Name(name: Str, place: Point, size: F64) {
+  <g
+    class="pin-name"
+    aria-hidden="true"
+    transform="translate({place.x} {place.y}) scale({size / 15.0})"
+  >
+    <rect x="-16.5" y="-10" width="33" height="20" rx="10"/>
+    <text>{name}</text>
+  </g>
 }

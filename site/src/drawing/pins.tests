@@ -1,5 +1,6 @@
 import test_tabs { BoundingBox, css, open_tab }
 import ../rules/grid { strips }
+import ../steps { cell, pin }
 import ./shapes { Point }
 
 with test_tabs
@@ -51,4 +52,24 @@ test "with all 81 pins, none covers another's count" {
       for other, head in heads { expect covers(head, count) == (other == at) }
     }
   }
+}
+
+test "a pin shows its name while it's pointed at, focused, chosen or named by a hint" {
+  tab = open_tab("/?play=gentle-1")
+  names = css(".pin-name")
+  expect tab.texts(names).is_empty()
+  tab.hover(pin("A10"))
+  expect tab.texts(names) == ["A10"]
+  tab.focus(css("[data-strip=C27]"))
+  tab.hover(css("h2"))
+  expect tab.texts(names) == ["C27"]
+  tab.click(pin("B14"))
+  tab.click(css("h2"))
+  expect tab.texts(names) == ["B14"]
+  tab.click("Hint")
+  expect tab.texts(names) == ["B2"]
+
+  // The hint still names its pin when another is chosen.
+  tab.click(pin("A3"))
+  expect tab.texts(names) == ["A3", "B2"]
 }

@@ -121,3 +121,10 @@ pub fn pin_of_length(strip: Strip, length: F64) -> Pin {
   entry = line_across(strip.corner, depth)[0]
   Pin { head: rotated(strip.corner, -depth * side / 2.0 - length, depth * row_height), entry }
 }
+
+// A point at some distance from the head. With no turn, it's straight on from the shaft.
+pub fn Pin.beside_head(self, twelfths_of_a_turn: Int, distance: F64) -> Point {
+  angle =
+    (@head.y - @entry.y).atan2(@head.x - @entry.x) + F64(twelfths_of_a_turn) * third_of_a_turn / 4.0
+  Point { x: @head.x + distance * angle.cos(), y: @head.y + distance * angle.sin() }
+}
