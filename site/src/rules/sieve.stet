@@ -1,8 +1,9 @@
 // Decides whether some counts have only one answer, in good time whichever strips they're on.
 //
 // search.stet marks a cell at a time, and a long strip tells it little until most are marked. This
-// takes a count at a time. It sorts each stencil's patterns into the few kinds that the strip can
-// tell apart, and goes on with each choice of three kinds that makes the count.
+// takes a count at a time. It sorts the large and middle stencils' patterns into the few kinds that
+// the strip can tell apart, and goes on with each pair of kinds and the small patterns that make
+// the count with them.
 import ./counting { groups_keep_to_their_stencils, kept_among }
 import ./search { Clue, fits }
 import ./stencils { Cell, Scale, Stencils, cell_at, scale_of, pieces_in, position_of }
@@ -45,43 +46,68 @@ fn factors_of(pattern: Pattern, scale: Scale, clue: Clue) -> Factors {
   factors
 }
 
-fn count_from(large: Factors, middle: Factors, small: Factors) -> Int {
-  large[0] * middle[0] * small[0]
-    + large[1] * middle[1] * small[1]
-    + large[2] * middle[2] * small[2]
-    + large[3] * middle[3] * small[3]
+const ones: Factors = [1; 4]
+
+fn times(a: Factors, b: Factors) -> Factors { [a[0] * b[0], a[1] * b[1], a[2] * b[2], a[3] * b[3]] }
+
+fn count_from(a: Factors, b: Factors) -> Int {
+  a[0] * b[0] + a[1] * b[1] + a[2] * b[2] + a[3] * b[3]
 }
 
-// The patterns that a strip can't tell apart.
-data Kind { factors: Factors, patterns: List<Pattern> }
+// Patterns that a strip can't tell apart, since they bring its products to the same values.
+data Kind { products: Factors, patterns: List<Pattern> }
 
-spec fn are_kinds_of(kinds: [Kind], patterns: [Pattern], scale: Scale, clue: Clue) -> Bool {
+spec fn are_kinds_of(
+  kinds: [Kind],
+  patterns: [Pattern],
+  scale: Scale,
+  clue: Clue,
+  so_far: Factors,
+) -> Bool {
   (every pattern in patterns {
     any kind in kinds { kind.patterns.has(pattern) }
   })
     and every kind in kinds {
       every pattern in kind.patterns {
-        patterns.has(pattern) and factors_of(pattern, scale, clue) == kind.factors
+        patterns.has(pattern) and times(so_far, factors_of(pattern, scale, clue)) == kind.products
       }
     }
 }
 
-fn kinds_of(patterns: [Pattern], scale: Scale, clue: Clue) -> List<Kind> {
-  claim are_kinds_of(result, patterns, scale, clue)
+// Where a product is 0 so far, patterns stay together whatever their factor is. Without that, a
+// sparse lace's many counts of 0 would break the kinds up for nothing.
+fn kinds_of(patterns: [Pattern], scale: Scale, clue: Clue, so_far: Factors) -> List<Kind> {
+  claim are_kinds_of(result, patterns, scale, clue, so_far)
 
   var kinds = List<Kind>()
   for done, pattern in patterns {
-    invariant are_kinds_of(kinds, patterns[..done], scale, clue)
+    invariant are_kinds_of(kinds, patterns[..done], scale, clue, so_far)
 
-    factors = factors_of(pattern, scale, clue)
-    if kinds.find_where(kind => kind.factors == factors) is some(at) {
+    products = times(so_far, factors_of(pattern, scale, clue))
+    if kinds.find_where(kind => kind.products == products) is some(at) {
       kinds[at].patterns.push(pattern)
     } else {
-      kinds.push(Kind { factors, patterns: [pattern] })
+      kinds.push(Kind { products, patterns: [pattern] })
     }
   }
 
   kinds
+}
+
+// The small patterns that make the clue's count, with the products so far.
+fn making(clue: Clue, so_far: Factors, kinds: [Kind]) -> List<Pattern> {
+  claim every pattern: Pattern {
+    result.has(pattern) == any kind in kinds {
+      kind.patterns.has(pattern) and count_from(so_far, kind.products) == clue.count
+    }
+  }
+
+  var patterns = List<Pattern>()
+  for kind in kinds {
+    if count_from(so_far, kind.products) == clue.count { patterns.extend(kind.patterns) }
+  }
+
+  patterns
 }
 
 // Whether any stencils but the solution fit the clues.
@@ -132,32 +158,24 @@ fn has_rival_among(
   claim result != rules_out(larges, middles, smalls, clues, solution)
 
   clue = clues.first() else return has_another(larges, middles, smalls, solution)
-  prove every other: Stencils { counts_rightly(other, clue) } by {
-    factors_make_the_count(other, clue)
-  }
-
-  large_kinds = kinds_of(larges, :large, clue)
-  middle_kinds = kinds_of(middles, :middle, clue)
-  small_kinds = kinds_of(smalls, :small, clue)
+  large_kinds = kinds_of(larges, :large, clue, ones)
+  small_kinds = kinds_of(smalls, :small, clue, ones)
   for i, large in large_kinds {
     invariant every done in large_kinds[..i] {
       rules_out(done.patterns, middles, smalls, clues, solution)
     }
 
+    middle_kinds = kinds_of(middles, :middle, clue, large.products)
     for j, middle in middle_kinds {
       invariant every done in middle_kinds[..j] {
         rules_out(large.patterns, done.patterns, smalls, clues, solution)
       }
 
-      for k, small in small_kinds {
-        invariant every done in small_kinds[..k] {
-          rules_out(large.patterns, middle.patterns, done.patterns, clues, solution)
-        }
-
-        if count_from(large.factors, middle.factors, small.factors) != clue.count { continue }
-        if has_rival_among(large.patterns, middle.patterns, small.patterns, clues[1..], solution) {
-          return true
-        }
+      left = making(clue, middle.products, small_kinds)
+      proof keeps_what_fits(large, middle, small_kinds, smalls, left, clues)
+      if left.is_empty() { continue }
+      if has_rival_among(large.patterns, middle.patterns, left, clues[1..], solution) {
+        return true
       }
     }
   }
@@ -196,13 +214,16 @@ fn has_another(
 
 // How many of all the sets of stencils have this count.
 fn ways_to_meet(clue: Clue) -> Int {
-  middle_kinds = kinds_of(all_patterns, :middle, clue)
-  small_kinds = kinds_of(all_patterns, :small, clue)
+  middle_kinds = kinds_of(all_patterns, :middle, clue, ones)
+  small_kinds = kinds_of(all_patterns, :small, clue, ones)
   var ways = 0
-  for large in kinds_of(all_patterns, :large, clue) {
+  for large in kinds_of(all_patterns, :large, clue, ones) {
     for middle in middle_kinds {
       for small in small_kinds {
-        if count_from(large.factors, middle.factors, small.factors) != clue.count { continue }
+        if count_from(times(large.products, middle.products), small.products) != clue.count {
+          continue
+        }
+
         ways += large.patterns.size * middle.patterns.size * small.patterns.size
       }
     }

@@ -61,11 +61,10 @@ proof fn factors_count_kept_cells(stencils: Stencils, scale: Scale, clue: Clue) 
 }
 
 spec fn counts_rightly(stencils: Stencils, clue: Clue) -> Bool {
-  pieces_in(stencils, clue.strip()) == count_from(
-    factors_in(stencils, :large, clue),
-    factors_in(stencils, :middle, clue),
-    factors_in(stencils, :small, clue),
-  )
+  large = times(ones, factors_in(stencils, :large, clue))
+  middle = times(large, factors_in(stencils, :middle, clue))
+  small = times(ones, factors_in(stencils, :small, clue))
+  pieces_in(stencils, clue.strip()) == count_from(middle, small)
 }
 
 proof fn factors_make_the_count(stencils: Stencils, clue: Clue) {
@@ -74,4 +73,49 @@ proof fn factors_make_the_count(stencils: Stencils, clue: Clue) {
   factors_count_kept_cells(stencils, :large, clue)
   factors_count_kept_cells(stencils, :middle, clue)
   factors_count_kept_cells(stencils, :small, clue)
+}
+
+// Narrowing the small patterns to those that are `left` takes the place of the first clue.
+proof fn keeps_what_fits(
+  large: Kind,
+  middle: Kind,
+  kinds: [Kind],
+  smalls: [Pattern],
+  left: [Pattern],
+  clues: [Clue],
+) {
+  require clues.size > 0
+
+  spec clue = clues[0]
+
+  require every pattern in large.patterns {
+    times(ones, factors_of(pattern, :large, clue)) == large.products
+  }
+
+  require every pattern in middle.patterns {
+    times(large.products, factors_of(pattern, :middle, clue)) == middle.products
+  }
+
+  require are_kinds_of(kinds, smalls, :small, clue, ones)
+  require left == making(clue, middle.products, kinds)
+
+  claim every other: Stencils {
+    (is_among(other, large.patterns, middle.patterns, smalls) and fits(other, clues))
+      == (is_among(other, large.patterns, middle.patterns, left) and fits(other, clues[1..]))
+  }
+
+  prove every pattern: Pattern {
+    left.has(pattern)
+      == (smalls.has(pattern)
+        and count_from(middle.products, times(ones, factors_of(pattern, :small, clue)))
+          == clue.count)
+  }
+
+  prove every other: Stencils {
+    if is_among(other, large.patterns, middle.patterns, smalls) {
+      left.has(pattern_of(other, :small)) == (pieces_in(other, clue.strip()) == clue.count)
+    }
+  } by {
+    factors_make_the_count(other, clue)
+  }
 }
