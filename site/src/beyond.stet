@@ -1,6 +1,7 @@
 // Which puzzles from outside the book are listed at its end, and in what order.
 import ./progress { Record }
 import ./rules/link { Link }
+import ./rules/marks { blank }
 import ./rules/stencils { Stencils }
 
 // A puzzle that's been found has its lace. One that's only begun has none.
@@ -8,6 +9,19 @@ pub data Listing { name: Text, lace: Stencils? }
 
 // Whether its pins make a puzzle isn't looked at here, since that takes time.
 fn listing_of(name: Str, record: Record) -> Listing? {
+  claim if result is some(listing) { listing.name == name }
+
+  // A puzzle is listed just when it's under its own spelling, and is found or has a mark.
+  claim (result is not none)
+    == (Link.read(name) is some(link)
+      and link.text() == name
+      and (record.found == link.stencils or (record.marks is some(marks) and marks != blank)))
+
+  // A lace is shown just when it's been found, and is the one that the link leads to.
+  claim if result is some(listing) {
+    listing.lace == if record.found == Link.read(name)?.stencils { record.found } else { none }
+  }
+
   link = try Link.read(name)
 
   // A link only ever uses the record under its own spelling.
@@ -16,11 +30,28 @@ fn listing_of(name: Str, record: Record) -> Listing? {
   // A save may have been written by hand, so its lace only counts if it's the puzzle's own.
   if record.found == link.stencils { return Listing { name, lace: link.stencils } }
   marks = try record.marks
-  if marks.any(mark => mark != :open) { Listing { name, lace: none } } else { none }
+  if marks != blank { Listing { name, lace: none } } else { none }
+}
+
+// Begun ones come first. Within a group, the latest comes first, and those from older saves last.
+spec fn may_precede(earlier: Listing, later: Listing, recent: [Text]) -> Bool {
+  if (earlier.lace is none) != (later.lace is none) { return earlier.lace is none }
+  later_change = recent.find(later.name) else return true
+  recent.find(earlier.name) is some(earlier_change) and earlier_change >= later_change
 }
 
 // `recent` has names in the order that their marks last changed. Older saves have none there.
 pub fn listings_of(records: Map<Text, Record>, recent: [Text]) -> List<Listing> {
+  claim every name, record in records {
+    if listing_of(name, record) is some(listing) { result.has(listing) }
+  }
+
+  claim every listing in result {
+    any name, record in records { listing_of(name, record) == listing }
+  }
+
+  claim every at in 1..result.size { may_precede(result[at - 1], result[at], recent) }
+
   var listings = List<Listing>()
   for name, record in records {
     if listing_of(name, record) is some(listing) { listings.push(listing) }

@@ -58,7 +58,9 @@ pub fn is_fresh(lace: Stencils, saved: [Text]) -> Bool {
   }
 
   claim if result {
-    every entry in entries { entry.puzzle().solution != lace }
+    every entry in entries {
+      if entry.puzzle() returns printed { printed.solution != lace }
+    }
   }
 
   entries.all(entry => entry.solution() != lace)

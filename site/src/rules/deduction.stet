@@ -67,6 +67,10 @@ pub fn next_step(solution: Stencils, marks: Marks, clues: [Clue], effort: Effort
     settles_nothing(step.clues[0], marks, solution)
   }
 
+  claim if result is some(step) and not effort.may_pair {
+    step.clues is [clue] and clue.open_cells(Bounds(marks)).size <= effort.open_cells
+  }
+
   claim if result is none { no_one_clue_helps(clues, marks, solution, effort.open_cells) }
 
   bounds = Bounds(marks)

@@ -1,8 +1,10 @@
 // How hard a puzzle is, which players know as its level.
-import ./deduction { Effort, next_step }
+import ./deduction { Effort, forces, next_step, no_one_clue_helps, settles_nothing, forces_no_cell }
 import ./hints { takes_trial_and_error }
-import ./marks { blank, mark_for }
+import ./marks { Bounds, Marks, agrees, blank, mark_for }
 import ./puzzle { Puzzle }
+import ./search { Clue, open_cells_shrink }
+import ./stencils { Cell }
 
 pub table Difficulty | label: Str {
   gentle             | "Gentle"
@@ -11,7 +13,26 @@ pub table Difficulty | label: Str {
   trial_and_error    | "Trial and error"
 }
 
+// The marks are right so far, and no strip with at most this many open cells settles another.
+spec fn is_stuck(puzzle: Puzzle, marks: Marks, most_open: Int) -> Bool {
+  agrees(marks, puzzle.solution)
+    and marks.has(:open)
+    and no_one_clue_helps(puzzle.clues, marks, puzzle.solution, most_open)
+}
+
+// Such strips settle every cell, in whatever order they're taken.
+spec fn never_stuck(puzzle: Puzzle, most_open: Int) -> Bool {
+  every marks: Marks { not is_stuck(puzzle, marks, most_open) }
+}
+
 pub fn difficulty_of(puzzle: Puzzle) -> Difficulty {
+  claim (result == :gentle) == never_stuck(puzzle, 5)
+  claim (result == :tricky) == (never_stuck(puzzle, 9) and not never_stuck(puzzle, 5))
+
+  // At every other level, even those that are decided without asking for a hint, hints give a
+  // reason for every cell.
+  claim if takes_trial_and_error(puzzle) returns guesses { (result == :trial_and_error) == guesses }
+
   if single_strips_solve(puzzle, 5) { return :gentle }
   if single_strips_solve(puzzle, 9) { return :tricky }
   if takes_trial_and_error(puzzle) { :trial_and_error } else { :fiendish }
@@ -19,13 +40,54 @@ pub fn difficulty_of(puzzle: Puzzle) -> Difficulty {
 
 // Whether single strips, each with at most this many open cells at the time, settle every cell.
 fn single_strips_solve(puzzle: Puzzle, most_open: Int) -> Bool {
+  claim result == never_stuck(puzzle, most_open)
+
   var marks = blank
   while marks.has(:open) {
+    invariant agrees(marks, puzzle.solution)
+
+    // Nobody can get stuck without having made all of these marks.
+    invariant every other: Marks {
+      if is_stuck(puzzle, other, most_open) { includes(other, marks) }
+    }
+
     step = next_step(puzzle.solution, marks, puzzle.clues, Effort { open_cells: most_open })
       else return false
     cell = step.cells[0]
+    prove every other: Marks {
+      if is_stuck(puzzle, other, most_open) { other[cell] != :open }
+    } by {
+      if is_stuck(puzzle, other, most_open) {
+        step_stays_open(puzzle, step.clues[0], cell, marks, other, most_open)
+      }
+    }
+
     marks[cell] = mark_for(puzzle.solution[cell])
   }
 
   true
+}
+
+spec fn includes(more: Marks, fewer: Marks) -> Bool {
+  every cell in 0..27 { fewer[cell] == :open or more[cell] == fewer[cell] }
+}
+
+// More marks never spoil a step, so whoever is stuck has already taken it.
+proof fn step_stays_open(
+  puzzle: Puzzle,
+  clue: Clue,
+  cell: Cell,
+  marks: Marks,
+  stuck: Marks,
+  most_open: Int,
+) {
+  require puzzle.clues.has(clue) and clue.open_cells(Bounds(marks)).size <= most_open
+  require forces(marks, [clue], cell, puzzle.solution)
+  require is_stuck(puzzle, stuck, most_open) and includes(stuck, marks)
+  claim stuck[cell] != :open
+
+  open_cells_shrink(clue, Bounds(marks), Bounds(stuck))
+  prove settles_nothing(clue, stuck, puzzle.solution)
+  prove forces(stuck, [clue], cell, puzzle.solution)
+  if stuck[cell] == :open { forces_no_cell(clue, stuck, cell, puzzle.solution) }
 }

@@ -2,9 +2,7 @@ import random
 import ./book { entries }
 import ./generator { puzzle_for, random_stencils }
 import ./grid { strips }
-import ./marks { Bounds, Marks }
-import ./search { Clue }
-import ./stencils { Cell, stencils_from }
+import ./stencils { stencils_from }
 
 const fiendish_12 = "#.#.##.## ##.#####. #.######."
 const gentle_1 = "##.####.# #...##### #######.."

@@ -18,6 +18,12 @@ pub fn Link.read(text: Str) -> Link? {
 
 // It's none if a name is unknown or repeated.
 fn strips_named(names: [Text]) -> List<Strip>? {
+  claim if result is some(named) {
+    named.size == names.size and every strip: Strip {
+      named.has(strip) == (strips.has(strip) and names.has(strip.name()))
+    }
+  }
+
   named = strips.filter(strip => names.has(strip.name()))
   if named.size == names.size { named } else { none }
 }

@@ -108,6 +108,23 @@ pub proof fn only_open_cells_matter(clue: Clue, marks: Marks, a: Stencils, b: St
   }
 }
 
+// Marking more cells never gives a strip more open ones.
+pub proof fn open_cells_shrink(clue: Clue, wide: Bounds, narrow: Bounds) {
+  require is_within(narrow.most, wide.most)
+  require every cell: Cell { wide.is_open(cell) or not narrow.is_open(cell) }
+  claim clue.open_cells(narrow).size <= clue.open_cells(wide).size
+
+  prove every one in clue.crossing.parts {
+    0 <= one.count(narrow.most) <= one.count(wide.most)
+  } by {
+    part_grows(narrow.most, wide.most, one)
+  }
+
+  prove every cell in clue.open_cells(narrow) { clue.open_cells(wide).has(cell) }
+
+  pigeonhole(clue.open_cells(narrow), cell => cell, clue.open_cells(wide))
+}
+
 // Returns stencils that agree with the marks and fit every clue, if there are any.
 pub fn find_fit(marks: Marks, clues: [Clue]) -> Stencils? {
   claim if result is some(found) { agrees(marks, found) and fits(found, clues) }
