@@ -1,4 +1,7 @@
 import test_tabs { BrowserTab, css, open_tab, wait }
+import ./rules/book { entries }
+import ./rules/lace_code
+import ./steps { cell }
 
 with test_tabs
 
@@ -11,7 +14,14 @@ fn deal_from_book(tab: BrowserTab, level: Str) -> Text {
   tab.address().strip_prefix("/?play=") else panic("a puzzle has opened")
 }
 
-fn pins_in(tab: BrowserTab) -> List<Text> { tab.texts(css(".pin")) }
+// Each pin's name and count.
+fn pins_in(tab: BrowserTab) -> List<Text> {
+  counts = tab.texts(css(".pin"))
+  List.filled_by(counts.size, at => {
+    name = tab.attribute(css("g.pin:nth-of-type({at + 1})"), "data-strip") else panic("it's a pin")
+    "{name}={counts[at]}"
+  })
+}
 
 test "a dealt puzzle opens at its own link, and neither reloading nor Back deals again" {
   tab = open_tab("/?show=book")
@@ -68,4 +78,24 @@ test "a lace isn't dealt if it has progress, even progress that was saved during
   wait(1m)
   expect tab.texts(css(".level")) == ["Gentle"]
   expect tab.address().contains(first) != has_progress
+}
+
+test "sixty deals all differ, and each link shows a friend the same pins and level" {
+  set_time_limit(10m)
+  var laces = Set.of(entries.map(entry => lace_code.encode(entry.solution())))
+  tab = open_tab("/?show=book")
+  friend = open_tab("/?show=book", browser: "phone")
+  for level in ["Gentle", "Tricky", "Fiendish"] {
+    for _ in 0..20 {
+      name = deal_from_book(tab, level)
+      tab.click(cell(0))
+      expect not laces.has(name[..12])
+      laces.add(name[..12])
+
+      friend.visit("/?play={name}")
+      wait(1s)
+      expect friend.texts(css(".level")) == [level] and friend.count(css(".cell.open")) == 27
+      expect pins_in(friend) == pins_in(tab)
+    }
+  }
 }

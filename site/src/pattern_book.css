@@ -38,7 +38,13 @@ a {
 a:hover { border-color: var(--gauze) }
 small { min-height: 1lh }
 
-.beyond a { justify-items: center; padding-inline: 0.25rem }
+.beyond a {
+  grid-template-columns: minmax(0, 1fr);
+  justify-items: center;
+  padding-inline: 0.4rem;
+  font-size: 0.8rem;
+}
+
 .beyond div > p { margin: 0.4rem 0 0 }
 
 .uncut { width: 100% }

@@ -1,5 +1,7 @@
 import json
 import test_tabs { BrowserTab, css, open_tab, wait }
+import ./rules/grid
+import ./rules/link { Link }
 import ./rules/stencils { stencils_from }
 import ./steps { cell, enter, six_pins, tiles_in }
 
@@ -116,4 +118,23 @@ test "an older save's puzzles are listed last, and names that open no puzzle are
   tab.click(cell(0))
   tab.click("Pattern book")
   expect last_section(tab) == ["lace-4eaa43f Tricky begun", listed[0], listed[1]]
+}
+
+test "with 200 puzzles saved, the book is there at once, and the last section fills in" {
+  set_time_limit(120s)
+  more = grid.strips.filter(strip => not six_pins.split('-').list().has(strip.name()))
+  link = Link.read(six_pins) else panic("it's well formed")
+  records = List.filled_by(200, at => {
+    added = [more[at % 20], more[20 + at / 20]]
+    pins = grid.strips.filter(strip => link.pins.has(strip) or added.has(strip))
+    (Link { ..link, pins }.text(), Text(one_mark))
+  })
+
+  tab = open_tab("/?show=studio")
+  save_records(tab, records)
+  tab.click("Pattern book")
+  expect tab.is_visible("Fiendish 12, new") and tab.is_visible("Looking through your puzzles…")
+  expect not tab.is_visible(when_empty)
+  wait(10s)
+  expect tab.count(css(".beyond li")) == 200 and not tab.is_visible("Looking through your puzzles…")
 }
