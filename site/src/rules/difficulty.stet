@@ -87,7 +87,5 @@ proof fn step_stays_open(
   claim stuck[cell] != :open
 
   open_cells_shrink(clue, Bounds(marks), Bounds(stuck))
-  prove settles_nothing(clue, stuck, puzzle.solution)
-  prove forces(stuck, [clue], cell, puzzle.solution)
   if stuck[cell] == :open { forces_no_cell(clue, stuck, cell, puzzle.solution) }
 }

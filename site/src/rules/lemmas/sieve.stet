@@ -42,6 +42,7 @@ proof fn patterns_come_back(large: Pattern, middle: Pattern, small: Pattern) {
     and pattern_of(stencils, :middle) == middle
     and pattern_of(stencils, :small) == small
 
+  // Each stencil keeps the same cells as the pattern that it was made from.
   same_cells_same_pattern(pattern_of(stencils, :large), large, :large)
   same_cells_same_pattern(pattern_of(stencils, :middle), middle, :middle)
   same_cells_same_pattern(pattern_of(stencils, :small), small, :small)
