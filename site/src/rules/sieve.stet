@@ -46,6 +46,8 @@ fn factors_of(pattern: Pattern, scale: Scale, clue: Clue) -> Factors {
   factors
 }
 
+fn are_at_most(factors: Factors, most: Int) -> Bool { factors.all(it => 0 <= it <= most) }
+
 const ones: Factors = [1; 4]
 
 fn times(a: Factors, b: Factors) -> Factors { [a[0] * b[0], a[1] * b[1], a[2] * b[2], a[3] * b[3]] }
@@ -77,11 +79,21 @@ spec fn are_kinds_of(
 // Where a product is 0 so far, patterns stay together whatever their factor is. Without that, a
 // sparse lace's many counts of 0 would break the kinds up for nothing.
 fn kinds_of(patterns: [Pattern], scale: Scale, clue: Clue, so_far: Factors) -> List<Kind> {
+  require are_at_most(so_far, 9)
   claim are_kinds_of(result, patterns, scale, clue, so_far)
+  claim result.size <= patterns.size
+  claim every kind in result {
+    kind.patterns.size <= patterns.size
+      and are_at_most(kind.products, if so_far == ones { 9 } else { 81 })
+  }
 
   var kinds = List<Kind>()
   for done, pattern in patterns {
     invariant are_kinds_of(kinds, patterns[..done], scale, clue, so_far)
+    invariant kinds.size <= done
+    invariant every kind in kinds {
+      kind.patterns.size <= done and are_at_most(kind.products, if so_far == ones { 9 } else { 81 })
+    }
 
     products = times(so_far, factors_of(pattern, scale, clue))
     if kinds.find_where(kind => kind.products == products) is some(at) {
@@ -114,6 +126,7 @@ fn making(clue: Clue, so_far: Factors, kinds: [Kind]) -> List<Pattern> {
 pub fn has_rival(solution: Stencils, clues: [Clue]) -> Bool {
   claim result == any other: Stencils { other != solution and fits(other, clues) }
   claim terminates
+  claim never panics except ["deep recursion"]
 
   // Starting with the counts that let least through leaves least for the others to sort.
   ranked = clues.map(clue => (ways_to_meet(clue), clue)).sorted_by(it => it.0).map(it => it.1)
@@ -217,14 +230,23 @@ fn ways_to_meet(clue: Clue) -> Int {
   middle_kinds = kinds_of(all_patterns, :middle, clue, ones)
   small_kinds = kinds_of(all_patterns, :small, clue, ones)
   var ways = 0
-  for large in kinds_of(all_patterns, :large, clue, ones) {
-    for middle in middle_kinds {
-      for small in small_kinds {
-        if count_from(times(large.products, middle.products), small.products) != clue.count {
-          continue
-        }
+  for i, large in kinds_of(all_patterns, :large, clue, ones) {
+    // No list here has more than 512 items, so the sum can't overflow.
+    invariant 0 <= ways <= i * (1 << 45)
 
-        ways += large.patterns.size * middle.patterns.size * small.patterns.size
+    for j, middle in middle_kinds {
+      invariant 0 <= ways <= i * (1 << 45) + j * (1 << 36)
+
+      products = times(large.products, middle.products)
+      pairs = large.patterns.size * middle.patterns.size
+      prove pairs <= 1 << 18
+      for k, small in small_kinds {
+        invariant 0 <= ways <= i * (1 << 45) + j * (1 << 36) + k * (1 << 27)
+
+        prove pairs * small.patterns.size <= 1 << 27
+        if count_from(products, small.products) == clue.count {
+          ways += pairs * small.patterns.size
+        }
       }
     }
   }
