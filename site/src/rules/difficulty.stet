@@ -58,7 +58,7 @@ fn single_strips_solve(puzzle: Puzzle, most_open: Int) -> Bool {
       if is_stuck(puzzle, other, most_open) { other[cell] != :open }
     } by {
       if is_stuck(puzzle, other, most_open) {
-        step_stays_open(puzzle, step.clues[0], cell, marks, other, most_open)
+        step_has_been_taken(puzzle, step.clues[0], cell, marks, other, most_open)
       }
     }
 
@@ -73,7 +73,7 @@ spec fn includes(more: Marks, fewer: Marks) -> Bool {
 }
 
 // More marks never spoil a step, so whoever is stuck has already taken it.
-proof fn step_stays_open(
+proof fn step_has_been_taken(
   puzzle: Puzzle,
   clue: Clue,
   cell: Cell,
