@@ -48,6 +48,6 @@ test "the last puzzle in the book, and any outside it, offers another of its lev
   expect tab.texts(css(".dealer button")) == ["Deal another {level} puzzle"]
   tab.click("Deal another {level} puzzle")
   wait(1m)
-  expect tab.texts(css("h2, .level")) == ["A dealt lace", level]
+  expect tab.texts(css("h2, .level")) == ["A hidden lace", level]
   expect tab.count(css(".cell.open")) == 27
 }

@@ -57,7 +57,7 @@ pub fn Challenge.linked(link: Link) -> Challenge? {
 
   Challenge {
     name: link.text(),
-    title: "A dealt lace",
+    title: "A hidden lace",
     puzzle: try Puzzle.of(link.stencils, link.pins),
   }
 }
