@@ -55,7 +55,8 @@ fn cut_or_keep(move: Move) {
 
 fn shuffle() {
   var rng = random.new(Random.bytes(8).load_le64(0))
-  change_to(Design.of(random_stencils(edit rng)) else panic("a shuffle cuts only a few cells"))
+  stencils = random_stencils(edit rng)
+  change_to(@saved.value.with_stencils(stencils) else panic("a shuffle cuts only a few cells"))
 }
 
 pub view Studio() {

@@ -1,4 +1,5 @@
 // Where things are: the nine positions of a stencil, the 729 tiles of the lace, and its 81 strips.
+import json { Json }
 
 // Positions are numbered in reading order. Those that point down are 2, 5 and 7.
 //
@@ -15,6 +16,8 @@ pub table Corner | letter: Str {
   right          | "B"
   left           | "C"
 }
+
+pub Corner is Json
 
 // Seen from a corner, a stencil has three bands, and the lace has 27 rows.
 pub type Band = Int where 0 <= it < 3
@@ -54,6 +57,8 @@ pub fn Tile.row(self, corner: Corner) -> Row {
 }
 
 pub data Strip { corner: Corner, row: Row }
+
+pub Strip is Json
 
 pub const strips: List<Strip> =
   List.filled_by(81, i => Strip { corner: Corner.all[i / 27], row: i % 27 })
