@@ -9,10 +9,9 @@ import ./drawing/lace { Lace }
 import ./drawing/stencil_editor { Move, StencilEditor }
 import ./level_badge { LevelBadge }
 import ./rules/design { Design }
-import ./rules/difficulty { Difficulty, difficulty_of }
-import ./rules/generator { puzzle_for, random_stencils }
-import ./rules/lace_code
+import ./rules/generator { random_stencils }
 import ./rules/marks { marks_of }
+import ./rules/offer { Offer, offer_for }
 import ./rules/puzzle { find_twin }
 import ./rules/stencils { Cell, Stencils, cells, piece_product, stencils_from }
 import ./sharing
@@ -26,7 +25,6 @@ var history = undo.History<Design>.new()
 // Undo mustn't erase another tab's work.
 live saved = storage.slot("design", first_design, on.outside_change: @history.clear())
 live design = @saved.value.stencils
-live name = lace_code.encode(@design)
 live twin = find_twin(@design)
 
 fn change_to(changed: Design) {
@@ -59,11 +57,29 @@ fn shuffle() {
   change_to(@saved.value.with_stencils(stencils) else panic("a shuffle cuts only a few cells"))
 }
 
+// It names its design, pins and all, so that it's never shown for another.
+data Verdict { design: Design, offer: Offer? }
+
+fn judge(judged: Design) -> Verdict { Verdict { design: judged, offer: offer_for(judged) } }
+
 pub view Studio() {
   var pointed: Cell? = none
+  var latest: Verdict? = none
+
+  // This is none until the design that's shown has been judged.
+  live verdict = if @latest?.design == @saved.value { @latest } else { none }
 
   // No count can determine these cells. A second twin may put others in doubt too.
   live doubtful = cells.filter(cell => @twin is some(other) and other[cell] != @design[cell])
+
+  // Judging can take most of a second, so it's done in a worker if one can be loaded.
+  task judge_design {
+    run while @twin is none
+    restart on @saved.value
+
+    shown = @saved.value
+    @latest = await worker.run(() => judge(shown)) else judge(shown)
+  }
 
   <main class="bench">
     <div class="picture"><Lace marks={marks_of(@design)} echo={@pointed} is_dyed/></div>
@@ -90,36 +106,17 @@ pub view Studio() {
         <p>"Click a cell to cut it or put it back, and watch it echo."</p>
         <p>"This lace has {piece_product(@design)}."</p>
       </section>
-      <Sharing/>
+      <Sharing verdict={@verdict}/>
     </div>
   </main>
 }
 
-// It names its design, so that it's never shown for another.
-data Verdict { design: Stencils, level: Difficulty }
+view Sharing(verdict: Verdict?) {
+  live offer = verdict?.offer
 
-fn judge(stencils: Stencils) -> Verdict {
-  puzzle = puzzle_for(stencils) else panic("a design with no twin makes a puzzle")
-  Verdict { design: stencils, level: difficulty_of(puzzle) }
-}
-
-view Sharing() {
-  var latest: Verdict? = none
-
-  // This is none until the design that's shown has been judged.
-  live level = if @latest is some(verdict) and verdict.design == @design {
-    some(verdict.level)
-  } else {
-    none
-  }
-
-  // That can take most of a second, so it's done in a worker if one can be loaded.
-  task judge_design {
-    run while @twin is none
-    restart on @design
-
-    stencils = @design
-    @latest = await worker.run(() => judge(stencils)) else judge(stencils)
+  fn copy_link() {
+    offered = @offer else return
+    sharing.copy_link(offered.link.text(), "Choose “Play it”, and copy the address.")
   }
 
   <section class="panel">
@@ -128,23 +125,23 @@ view Sharing() {
       <p>"Whoever opens the link sees only some counts, which no other stencils fit."</p>
       <div class="row">
         // A link with no warning says that hints solve it, so it waits for the verdict.
-        <button
-          class="primary"
-          disabled={@level is none}
-          on.click={sharing.copy_link(@name, "Choose “Play it”, and copy the address.")}
-        >
+        <button class="primary" disabled={@offer is none} on.click={copy_link()}>
           <Icon name={icons.link}/>"Copy the link"
         </button>
-        if @level is some(level) {
-          <a class="button" href="?play={@name}">"Play it"</a>
-          <LevelBadge level={level}/>
+        if @offer is some(offer) {
+          <a class="button" href="?play={offer.link.text()}">"Play it"</a>
+          <LevelBadge level={offer.level}/>
         } else {
           <button disabled>"Play it"</button>
-          <span class="muted">"Checking…"</span>
+          if verdict is none { <span class="muted">"Checking…"</span> }
         }
       </div>
       <p class="warning" role="status">
-        if @level == :trial_and_error { "This puzzle has one answer, but takes trial and error." }
+        if @offer?.level == :trial_and_error {
+          "This puzzle has one answer, but takes trial and error."
+        } else if verdict is not none and @offer is none {
+          "Other stencils fit your pins too, so there’s no link. Put on more pins."
+        }
       </p>
     } else {
       <h3>"This lace has a twin"</h3>

@@ -1,6 +1,8 @@
 import json
 import test_tabs { BrowserTab, css, open_tab, wait }
-import ./steps { cell, enter, stencil }
+import ./rules/lace_code
+import ./rules/link { Link }
+import ./steps { cell, enter, six_pins, stencil }
 
 with test_tabs
 
@@ -245,4 +247,37 @@ test "a design's level is beside its link, which stays plain" {
     wait(1s)
     expect tab.texts(css(".level")) == [level] and offer(tab).0 == "?play={name}"
   }
+}
+
+const too_few = "Other stencils fit your pins too, so there’s no link. Put on more pins."
+
+// Saves the lace and the pins of a link, as another tab might.
+fn save_pinned(tab: BrowserTab, name: Str) {
+  Link { stencils, pins } = Link.read(name) else panic("it's well formed")
+  text = "\{\"stencils\": {json.encode(stencils)}, \"chosen\": {json.encode(pins)}}"
+  tab.store(:local, "design", text)
+}
+
+test "the link, the level and the warning are for the designer's pins, and wait for them" {
+  tab = open_tab("/?show=studio")
+  for (name, level) in [
+    ("lace-4eaa43f-A3-A14-A22-B12-B15-B27-C2-C5-C7-C10", "Trial and error"),
+    (six_pins, "Fiendish"),
+  ] {
+    save_pinned(tab, name)
+    expect offer(tab) == (none, false) and tab.count(css(".level")) == 0
+    wait(1s)
+    expect offer(tab) == (some("?play={name}"), level == "Trial and error")
+    expect tab.texts(css(".level")) == [level] and not tab.is_visible(too_few)
+    tab.click("Copy the link")
+    expect (tab.copied() else "").ends_with("?play={name}")
+  }
+}
+
+test "pins that other stencils also fit get no link and no level, and nor do no pins at all" {
+  tab = open_tab("/?show=studio")
+  save_pinned(tab, each("lace-4eaa43f-A6-B9-C2-C4-C16", "lace-4eaa43f"))
+  wait(1s)
+  expect offer(tab) == (none, false) and tab.count(css(".level")) == 0
+  expect tab.is_visible(too_few) and not tab.is_visible("Checking…")
 }

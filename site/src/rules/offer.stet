@@ -1,0 +1,39 @@
+// The puzzle that the studio offers for a design. It's judged as its link will open it.
+import ./challenge { Challenge }
+import ./design { Design }
+import ./difficulty { Difficulty, difficulty_of }
+import ./grid { Strip, strips }
+import ./link { Link }
+import ./puzzle { makes_a_puzzle }
+
+// A plain link names no pins, so `pins` has those that it opens.
+pub data Offer { link: Link, pins: List<Strip>, level: Difficulty }
+
+pub fn offer_for(design: Design) -> Offer? {
+  // The link opens the lace, the pins and the level that are shown with it.
+  claim if result is some(offer) {
+    Challenge.linked(offer.link) is some(opened)
+      and opened.puzzle.solution == design.stencils
+      and opened.puzzle.clues.map(clue => clue.strip()) == offer.pins
+      and difficulty_of(opened.puzzle) == offer.level
+  }
+
+  // The designer's own pins are always named, and are never swapped for the page's.
+  claim if result is some(offer) {
+    if design.own_pins() is some(own) {
+      offer.link.pins == own and offer.pins == own
+    } else {
+      offer.link.pins.is_empty()
+    }
+  }
+
+  // All that's refused is what other stencils would fit too.
+  claim (result is not none) == makes_a_puzzle(design.stencils, design.own_pins() else strips)
+
+  // A link that named no pins would be a plain one, and open the page's.
+  if design.own_pins() is some([]) { return none }
+
+  link = Link { stencils: design.stencils, pins: design.own_pins() else [] }
+  puzzle = (try Challenge.linked(link)).puzzle
+  Offer { link, pins: puzzle.clues.map(clue => clue.strip()), level: difficulty_of(puzzle) }
+}
