@@ -6,14 +6,19 @@ import worker
 import extra/undo
 import widgets/toasts
 import ./drawing/lace { Lace }
+import ./drawing/pinning { pinning_for }
+import ./drawing/pins { PinSwitches }
+import ./drawing/shapes { lace_frame }
 import ./drawing/stencil_editor { Move, StencilEditor }
 import ./level_badge { LevelBadge }
 import ./rules/design { Design }
 import ./rules/generator { random_stencils }
+import ./rules/grid { Strip, strips }
 import ./rules/marks { marks_of }
-import ./rules/offer { Offer, offer_for }
+import ./rules/offer { Offer, offer_for, plain_pins }
 import ./rules/puzzle { find_twin }
 import ./rules/stencils { Cell, Stencils, cells, piece_product, stencils_from }
+import ./screen_width
 import ./sharing
 import ./undo_buttons { UndoButtons }
 
@@ -21,10 +26,12 @@ const first_design =
   Design.of(stencils_from("######### .###.###. ##.##.#.#")) else panic("no stencil is empty")
 
 var history = undo.History<Design>.new()
+var shows_pins = false
 
 // Undo mustn't erase another tab's work.
 live saved = storage.slot("design", first_design, on.outside_change: @history.clear())
 live design = @saved.value.stencils
+live own_pins = @saved.value.own_pins()
 live twin = find_twin(@design)
 
 fn change_to(changed: Design) {
@@ -69,6 +76,17 @@ pub view Studio() {
   // This is none until the design that's shown has been judged.
   live verdict = if @latest?.design == @saved.value { @latest } else { none }
 
+  // The page's own pins come with the verdict, so this is none until then.
+  live pins: List<Strip>? = if @own_pins is not none {
+    @own_pins
+  } else if @twin is not none {
+    some([])
+  } else {
+    @verdict?.offer?.pins
+  }
+
+  live pinning = pinning_for(strips, screen_width.is_narrow)
+
   // No count can determine these cells. A second twin may put others in doubt too.
   live doubtful = cells.filter(cell => @twin is some(other) and other[cell] != @design[cell])
 
@@ -81,8 +99,29 @@ pub view Studio() {
     @latest = await worker.run(() => judge(shown)) else judge(shown)
   }
 
+  // A click that comes before the verdict does just what it would have done afterward.
+  fn switch_pin(strip: Strip) {
+    change_to(@saved.value.with_pin_switched(strip, @pins else plain_pins(@design)))
+  }
+
   <main class="bench">
-    <div class="picture"><Lace marks={marks_of(@design)} echo={@pointed} is_dyed/></div>
+    <div class="picture">
+      <Lace
+        marks={marks_of(@design)}
+        echo={@pointed}
+        is_dyed
+        frame={if @shows_pins { @pinning.frame } else { lace_frame }}
+      >
+        if @shows_pins {
+          <PinSwitches
+            stencils={@design}
+            pinning={@pinning}
+            chosen={@pins}
+            on.switch={switch_pin(value)}
+          />
+        }
+      </Lace>
+    </div>
     <div class="tools">
       <div class="toolbar">
         <h2>"Studio"</h2>
@@ -106,9 +145,30 @@ pub view Studio() {
         <p>"Click a cell to cut it or put it back, and watch it echo."</p>
         <p>"This lace has {piece_product(@design)}."</p>
       </section>
+      <Choosing/>
       <Sharing verdict={@verdict}/>
     </div>
   </main>
+}
+
+view Choosing() {
+  <section class="panel">
+    <div class="row">
+      <button aria-pressed={@shows_pins} on.click={@shows_pins = not @shows_pins}>
+        <Icon name={icons.pin}/>"Choose the pins"
+      </button>
+    </div>
+    <p role="status">
+      if @own_pins is some(own) {
+        "You’ve chosen {own.size.with_noun("pin", "pins")}."
+      } else {
+        "The page chooses the pins until you change one."
+      }
+    </p>
+    if @shows_pins {
+      <p>"Click a faint pin to put it on, or a bright one to take it off."</p>
+    }
+  </section>
 }
 
 view Sharing(verdict: Verdict?) {

@@ -1,8 +1,8 @@
 import json
-import test_tabs { BrowserTab, css, open_tab, wait }
+import test_tabs { BrowserTab, css, open_tab, role, wait }
 import ./rules/lace_code
 import ./rules/link { Link }
-import ./steps { cell, enter, six_pins, stencil }
+import ./steps { cell, enter, pin, six_pins, stencil }
 
 with test_tabs
 
@@ -280,4 +280,146 @@ test "pins that other stencils also fit get no link and no level, and nor do no 
   wait(1s)
   expect offer(tab) == (none, false) and tab.count(css(".level")) == 0
   expect tab.is_visible(too_few) and not tab.is_visible("Checking…")
+}
+
+const plain = "lace-4eaa43f"
+const eleven = "A3 A6 A14 A22 B12 B15 B27 C2 C5 C7 C10"
+const ten = "A6 A14 A22 B12 B15 B27 C2 C5 C7 C10"
+
+// Opens the studio at that lace, with its pins showing.
+fn open_pins() -> BrowserTab {
+  tab = open_tab("/?show=studio")
+  save_design(tab, "#.#.##.## ##.#####. #.######.")
+  tab.click("Choose the pins")
+  wait(1s)
+  tab
+}
+
+// Checks that just these pins are bright, and that a screen reader is told the same.
+fn expect_bright(tab: BrowserTab, pins: Str) {
+  names = pins.words().list()
+  expect tab.count(css(".pin.on")) == names.size
+  expect tab.count(css(".pin.off[aria-checked=false]")) == 81 - names.size
+  if names.is_empty() { return }
+  selector = names.map(name => ".on[data-strip={name}][aria-checked=true]").join(", ")
+  expect tab.count(css(selector)) == names.size
+}
+
+fn expect_offer(tab: BrowserTab, name: Str, level: Str) {
+  wait(1s)
+  expect offer(tab) == (some("?play={name}"), level == "Trial and error")
+  expect tab.texts(css(".level")) == [level]
+}
+
+fn bright_counts(tab: BrowserTab) -> Text { tab.texts(css(".pin.on")).join(" ") }
+
+fn expect_untouched(tab: BrowserTab) {
+  expect_offer(tab, plain, "Tricky")
+  expect_bright(tab, eleven)
+  expect bright_counts(tab) == "4 8 4 20 4 4 24 2 6 6 9" and tab.texts(pin("B9")) == ["12"]
+  expect design_in(tab) == "#.#.##.## ##.#####. #.######."
+  expect tab.is_visible("The page chooses the pins until you change one.")
+}
+
+test "Choose the pins shows the plain link's among all 81, and hides them again" {
+  tab = open_pins()
+  expect_untouched(tab)
+  expect tab.attribute("Choose the pins", "aria-pressed") == "true"
+  tab.click("Choose the pins")
+  expect tab.count(css(".pin")) == 0 and tab.is_disabled("Undo")
+  expect_offer(tab, plain, "Tricky")
+}
+
+test "a changed pin makes the link name them all, even when they're the plain link's again" {
+  set_time_limit(120s)
+  tab = open_pins()
+  tab.click(pin("A3"))
+  expect_bright(tab, ten)
+  expect_offer(tab, "lace-4eaa43f-A6-A14-A22-B12-B15-B27-C2-C5-C7-C10", "Fiendish")
+  tab.click("Play it")
+  wait(1s)
+  expect tab.texts(css("h2, .level")) == ["A hidden lace", "Fiendish"]
+  expect tab.count(css(".pin")) == 10
+  for name in ten.words() { expect tab.is_visible(pin(name)) }
+  tab.back()
+  tab.click(pin("A3"))
+  expect_offer(tab, "lace-4eaa43f-A3-A6-A14-A22-B12-B15-B27-C2-C5-C7-C10", "Tricky")
+  expect tab.is_visible("You’ve chosen 11 pins.")
+}
+
+test "the keyboard changes a pin, and each change is one step of Undo" {
+  set_time_limit(120s)
+  tab = open_pins()
+  without_a6 = "lace-4eaa43f-A3-A14-A22-B12-B15-B27-C2-C5-C7-C10"
+  tab.click(pin("A6"))
+  expect_offer(tab, without_a6, "Trial and error")
+  tab.press_in(css("[data-strip=B9]"), each("enter", "space"))
+  expect_offer(tab, "lace-4eaa43f-A3-A14-A22-B9-B12-B15-B27-C2-C5-C7-C10", "Fiendish")
+  tab.click("Undo")
+  expect_bright(tab, "A3 A14 A22 B12 B15 B27 C2 C5 C7 C10")
+  expect_offer(tab, without_a6, "Trial and error")
+  tab.click("Undo")
+  expect_untouched(tab)
+}
+
+test "the designer's pins stay on their strips through a cut, a reload and Shuffle" {
+  set_time_limit(120s)
+  tab = open_pins()
+  tab.click(pin("A3"))
+  tab.click(cell(8))
+  expect_bright(tab, ten)
+  expect bright_counts(tab) == "8 4 18 4 4 24 2 6 6 9"
+  name = "lace-32e013f-A6-A14-A22-B12-B15-B27-C2-C5-C7-C10"
+  expect_offer(tab, name, "Fiendish")
+  tab.reload()
+  expect tab.is_visible("You’ve chosen 10 pins.") and tab.count(css(".pin")) == 0
+  expect_offer(tab, name, "Fiendish")
+  for step in ["Shuffle", "Choose the pins"] { tab.click(step) }
+  expect design_in(tab) != "#.#.##.#. ##.#####. #.######."
+  expect_bright(tab, ten)
+}
+
+test "a design from an older save has its plain link, which outlasts a change of its pins" {
+  set_time_limit(120s)
+  tab = open_tab("/?show=studio")
+  tab.store(:local, "design", `{"stencils":[true` + ",true".repeat(26) + "]}")
+  tab.reload()
+  tab.click("Choose the pins")
+  expect_offer(tab, "lace-30e435d", "Gentle")
+  expect_bright(tab, "A3 A7 A16 A22 B2 C8 C10")
+  tab.click(pin("A3"))
+  expect_offer(tab, "lace-30e435d-A7-A16-A22-B2-C8-C10", "Tricky")
+  tab.visit("/?play=lace-30e435d")
+  expect tab.texts(css("h2")) == ["A handmade lace"] and tab.count(css(".pin")) == 7
+}
+
+test "a pin that's clicked before the page's are known changes those of the new lace" {
+  tab = open_pins()
+  save_design(tab, "######### ######### #########")
+  expect tab.count(css(".pin.undecided")) == 81 and tab.count(css("[aria-checked]")) == 0
+  tab.click(pin("A3"))
+  expect_bright(tab, "A7 A16 A22 B2 C8 C10")
+}
+
+test "a lace with a twin has no pins of the page's, and keeps the designer's" {
+  tab = open_pins()
+  save_design(tab, "######### ######### ##.###.##")
+  expect_bright(tab, "")
+  tab.click(pin("B9"))
+  wait(1s)
+  expect_bright(tab, "B9")
+  expect tab.is_visible("You’ve chosen 1 pin.") and tab.is_visible("This lace has a twin")
+  expect offer(tab) == (none, false)
+}
+
+test "a pin in the studio shows its name while it's pointed at or focused" {
+  tab = open_pins()
+  names = css(".pin-name")
+  expect tab.texts(names).is_empty()
+  tab.hover(pin("B9"))
+  expect tab.texts(names) == ["B9"]
+  tab.focus(css("[data-strip=C10]"))
+  tab.hover(css("h2"))
+  expect tab.texts(names) == ["C10"]
+  expect tab.is_visible(role(:switch, "Strip C10 has 9"))
 }

@@ -8,6 +8,11 @@
 
 .met { --edge: #5f9a73; --head: #17302f; --figure: var(--met) }
 .over, .under { --edge: var(--wrong); --head: var(--wrong) }
+.off { --edge: #4b4b80; --head: var(--panel); --figure: #a3a7d6 }
+.undecided { --edge: #4b4b80; --head: #4b4b80; --figure: var(--thread) }
+
+/* The page's pins are mostly known in a moment, and shouldn't flicker at each cut. */
+.undecided, .undecided * { transition: fill 0s 250ms, stroke 0s 250ms }
 
 circle { fill: var(--head); stroke: var(--edge); stroke-width: 1.5; paint-order: stroke }
 .shaft { stroke: var(--edge); stroke-width: 1.5; stroke-linecap: round }

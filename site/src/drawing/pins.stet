@@ -1,7 +1,9 @@
 // The counts, pinned round the edge of the lace.
-import ../rules/grid { Strip }
+import ../rules/grid { Strip, strips }
 import ../rules/marks { Marks }
+import ../rules/puzzle { clues_on }
 import ../rules/search { Clue }
+import ../rules/stencils { Stencils }
 import ../rules/tally { standing_of }
 import ./pinning { Pinning }
 import ./shapes { Point, outline, strip_corners }
@@ -63,6 +65,63 @@ pub view Pins(clues: [Clue], pinning: Pinning, marks: Marks, lit: [Strip], on.ch
   for at, place in @places key at {
     <Name name={clues[@named[at]].name()} place={place} size={pinning.radius}/>
   }
+}
+
+// All 81 pins, each of which can be switched on or off. `chosen` is none until it's known which are
+// on.
+pub view PinSwitches(stencils: Stencils, pinning: Pinning, chosen: List<Strip>?, on.switch: Strip) {
+  var pointed: Int? = none
+  var focused: Int? = none
+
+  live clues = clues_on(stencils, strips)
+  live is_on = strips.map(strip => chosen.map(pins => pins.has(strip)))
+  live named = List.filled_by(81, at => at).filter(at => at == @focused or at == @pointed)
+  live places = pinning.name_places(@named)
+
+  <g role="group" aria-label="Pins" aria-busy={chosen is none}>
+    for at, place in @places key at {
+      <polyline class="thread" points={outline([pinning.pins[@named[at]].head, place])}/>
+    }
+
+    for at, pin in pinning.pins key at {
+      <polyline class="shaft {look_of(@is_on[at])}" points={outline([pin.head, pin.entry])}/>
+    }
+
+    for at, clue in @clues key at {
+      strip = clue.strip()
+      head = pinning.pins[at].head
+      <g
+        class="pin {look_of(@is_on[at])}"
+        style.--head-radius="{pinning.radius}px"
+        data-strip={clue.name()}
+        role="switch"
+        tabindex="0"
+        aria-label="Strip {clue.name()} has {clue.count}"
+        aria-checked={@is_on[at]}
+        on.pointerenter={@pointed = at}
+        on.pointerleave={@pointed = none}
+        on.focus={@focused = at}
+        on.blur={@focused = none}
+        on.click={on.switch(strip)}
+        on.keydown.enter={on.switch(strip)}
+        on.keydown.space.prevent={on.switch(strip)}
+      >
+        <circle cx={head.x} cy={head.y} r={pinning.radius}/>
+        <text x={head.x} y={head.y}>"{clue.count}"</text>
+      </g>
+      <polygon class="ribbon" points={outline(strip_corners(strip))}/>
+    }
+
+    for at, place in @places key at {
+      <Name name={strips[@named[at]].name()} place={place} size={pinning.radius}/>
+    }
+  </g>
+}
+
+table look_of(is_on: Bool?) -> Literal {
+  some(true)  => "on"
+  some(false) => "off"
+  none        => "undecided"
 }
 
 // A pin's label already gives its name to a screen reader.

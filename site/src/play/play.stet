@@ -11,6 +11,7 @@ import ../rules/challenge { Challenge }
 import ../rules/counting { Part }
 import ../rules/difficulty { Difficulty, difficulty_of }
 import ../rules/stencils { Cell }
+import ../screen_width
 import ../sharing { link_to }
 import ../undo_buttons { UndoButtons }
 import ./hint_card { HintCard }
@@ -28,17 +29,6 @@ pub live commands = [
   shortcuts.Command { id: Command.next_strip, label: "Next strip", keys: "n" },
   shortcuts.Command { id: Command.previous_strip, label: "Previous strip", keys: "p" },
 ]
-
-const narrow_window = "(max-width: 32rem)"
-
-var is_narrow = Window.matches_media(narrow_window)
-
-task follow_window {
-  loop {
-    await Window.wait_for(["resize"])
-    @is_narrow = Window.matches_media(narrow_window)
-  }
-}
 
 // The children are drawn above the puzzle, and the shortcuts work from there too.
 pub view Play(challenge: Challenge, children: view()) {
@@ -68,7 +58,8 @@ view Bench(challenge: Challenge, game: sitting) {
   var pointed_part: Part? = none
   var level: Difficulty? = none
 
-  live pinning = pinning_for(challenge.puzzle.clues.map(clue => clue.strip()), @is_narrow)
+  live pinning =
+    pinning_for(challenge.puzzle.clues.map(clue => clue.strip()), screen_width.is_narrow)
 
   // A puzzle that has no next one needs its level, to offer another. It's worked out in a worker if
   // one can be loaded, so that a link opens without waiting for it.

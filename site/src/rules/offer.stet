@@ -2,9 +2,11 @@
 import ./challenge { Challenge }
 import ./design { Design }
 import ./difficulty { Difficulty, difficulty_of }
+import ./generator { puzzle_for }
 import ./grid { Strip, strips }
 import ./link { Link }
 import ./puzzle { makes_a_puzzle }
+import ./stencils { Stencils }
 
 // A plain link names no pins, so `pins` has those that it opens.
 pub data Offer { link: Link, pins: List<Strip>, level: Difficulty }
@@ -36,4 +38,14 @@ pub fn offer_for(design: Design) -> Offer? {
   link = Link { stencils: design.stencils, pins: design.own_pins() else [] }
   puzzle = (try Challenge.linked(link)).puzzle
   Offer { link, pins: puzzle.clues.map(clue => clue.strip()), level: difficulty_of(puzzle) }
+}
+
+// The pins of a plain link. A lace with a twin has no such link, and so has none.
+pub fn plain_pins(stencils: Stencils) -> List<Strip> {
+  claim if Challenge.linked(Link { stencils }) is some(opened) {
+    result == opened.puzzle.clues.map(clue => clue.strip())
+  }
+
+  puzzle = puzzle_for(stencils) else return []
+  puzzle.clues.map(clue => clue.strip())
 }
