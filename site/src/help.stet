@@ -60,6 +60,10 @@ pub view Help(on.close) {
         "In a stencil, the arrows move, " <kbd>"K"</kbd> " keeps, " <kbd>"X"</kbd> " cuts and "
         <kbd>"Backspace"</kbd> " clears."
       </p>
+      <p>
+        "Among the studio’s pins, " <kbd>"Tab"</kbd> " goes from side to side, the arrows move "
+        "along a side, and " <kbd>"Space"</kbd> " puts a pin on or takes it off."
+      </p>
       <shortcuts.Sheet commands={play.commands}/>
     </details>
   </dialog.Dialog>

@@ -423,3 +423,20 @@ test "a pin in the studio shows its name while it's pointed at or focused" {
   expect tab.texts(names) == ["C10"]
   expect tab.is_visible(role(:switch, "Strip C10 has 9"))
 }
+
+test "Tab stops once at each side's pins, and the arrows move along it" {
+  set_time_limit(120s)
+  tab = open_pins()
+  tab.focus("How to play")
+  for (key, name) in [
+    ("tab", "A1"), ("up", "A1"), ("down", "A2"), ("right", "A3"), ("space", "A3"),
+    ("tab", "B1"), ("up", "B2"), ("right", "B3"), ("down", "B2"), ("enter", "B2"),
+    ("tab", "C1"), ("end", "C27"), ("right", "C27"), ("left", "C26"),
+    ("shift+tab", "B2"), ("home", "B1"), ("shift+tab", "A3"),
+  ] {
+    tab.press(key)
+    expect tab.is_focused(css("[data-strip={name}]")) and tab.texts(css(".pin-name")) == [name]
+  }
+
+  expect_bright(tab, "B2 {ten}")
+}

@@ -1,5 +1,6 @@
 // The counts, pinned round the edge of the lace.
-import ../rules/grid { Strip, strips }
+import widgets/list_keys
+import ../rules/grid { Corner, Row, Strip, strips }
 import ../rules/marks { Marks }
 import ../rules/puzzle { clues_on }
 import ../rules/search { Clue }
@@ -73,10 +74,26 @@ pub view PinSwitches(stencils: Stencils, pinning: Pinning, chosen: List<Strip>?,
   var pointed: Int? = none
   var focused: Int? = none
 
+  // The Tab key stops once at each side of the lace, and the arrows move along it.
+  var cursors: [Row; 3] = [0; 3]
+
   live clues = clues_on(stencils, strips)
   live is_on = strips.map(strip => chosen.map(pins => pins.has(strip)))
   live named = List.filled_by(81, at => at).filter(at => at == @focused or at == @pointed)
   live places = pinning.name_places(@named)
+
+  fn press(strip: Strip, key: KeyEvent) {
+    if key.ctrl or key.meta or key.alt { return }
+    if neighbor(strip, key.key) is some(next) {
+      Window.focus("pin-{next.name()}")
+    } else if key.key is "Enter" | " " {
+      on.switch(strip)
+    } else {
+      return
+    }
+
+    key.prevent_default()
+  }
 
   <g role="group" aria-label="Pins" aria-busy={chosen is none}>
     for at, place in @places key at {
@@ -91,20 +108,23 @@ pub view PinSwitches(stencils: Stencils, pinning: Pinning, chosen: List<Strip>?,
       strip = clue.strip()
       head = pinning.pins[at].head
       <g
+        id="pin-{clue.name()}"
         class="pin {look_of(@is_on[at])}"
         style.--head-radius="{pinning.radius}px"
         data-strip={clue.name()}
         role="switch"
-        tabindex="0"
+        tabindex={if strip.row == @cursors[Int(strip.corner)] { 0 } else { -1 }}
         aria-label="Strip {clue.name()} has {clue.count}"
         aria-checked={@is_on[at]}
         on.pointerenter={@pointed = at}
         on.pointerleave={@pointed = none}
-        on.focus={@focused = at}
+        on.focus={
+          @focused = at
+          @cursors[Int(strip.corner)] = strip.row
+        }
         on.blur={@focused = none}
         on.click={on.switch(strip)}
-        on.keydown.enter={on.switch(strip)}
-        on.keydown.space.prevent={on.switch(strip)}
+        on.keydown={press(strip, event)}
       >
         <circle cx={head.x} cy={head.y} r={pinning.radius}/>
         <text x={head.x} y={head.y}>"{clue.count}"</text>
@@ -116,6 +136,18 @@ pub view PinSwitches(stencils: Stencils, pinning: Pinning, chosen: List<Strip>?,
       <Name name={strips[@named[at]].name()} place={place} size={pinning.radius}/>
     }
   </g>
+}
+
+// Right leads to the next number. Up and Down follow the picture, where B's numbers climb.
+table move_along(corner: Corner, key: Str) -> list_keys.Move? {
+  :right | "ArrowUp"   => :next
+  :right | "ArrowDown" => :previous
+  _      | _           => list_keys.move_for(key, :row) else list_keys.move_for(key, :column)
+}
+
+fn neighbor(strip: Strip, key: Str) -> Strip? {
+  move = try move_along(strip.corner, key)
+  Strip { ..strip, row: try list_keys.item_after(move, strip.row, 27, :stop, _ => true) }
 }
 
 table look_of(is_on: Bool?) -> Literal {
