@@ -152,11 +152,20 @@ pub view Studio() {
 }
 
 view Choosing() {
+  // Its button is about to go, so the focus moves to the one beside it.
+  fn give_up_pins() {
+    change_to(@saved.value.without_own_pins())
+    Window.focus("choose-pins")
+  }
+
   <section class="panel">
     <div class="row">
-      <button aria-pressed={@shows_pins} on.click={@shows_pins = not @shows_pins}>
+      <button id="choose-pins" aria-pressed={@shows_pins} on.click={@shows_pins = not @shows_pins}>
         <Icon name={icons.pin}/>"Choose the pins"
       </button>
+      if @own_pins is not none {
+        <button on.click={give_up_pins()}>"Let the page choose"</button>
+      }
     </div>
     <p role="status">
       if @own_pins is some(own) {

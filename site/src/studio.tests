@@ -319,6 +319,7 @@ fn expect_untouched(tab: BrowserTab) {
   expect bright_counts(tab) == "4 8 4 20 4 4 24 2 6 6 9" and tab.texts(pin("B9")) == ["12"]
   expect design_in(tab) == "#.#.##.## ##.#####. #.######."
   expect tab.is_visible("The page chooses the pins until you change one.")
+  expect not tab.is_visible("Let the page choose")
 }
 
 test "Choose the pins shows the plain link's among all 81, and hides them again" {
@@ -439,4 +440,29 @@ test "Tab stops once at each side's pins, and the arrows move along it" {
   }
 
   expect_bright(tab, "B2 {ten}")
+}
+
+test "Let the page choose makes the link plain again, as one step of Undo" {
+  set_time_limit(120s)
+  tab = open_pins()
+  tab.click(pin("A3"))
+  tab.click("Let the page choose")
+  expect_untouched(tab)
+  expect tab.is_focused("Choose the pins")
+  tab.click("Undo")
+  expect_bright(tab, ten)
+  expect_offer(tab, "lace-4eaa43f-A6-A14-A22-B12-B15-B27-C2-C5-C7-C10", "Fiendish")
+  tab.click("Redo")
+  expect_offer(tab, plain, "Tricky")
+}
+
+test "the last pin can be taken off, and the page can be left to choose while the pins are hidden" {
+  tab = open_pins()
+  save_pinned(tab, "{plain}-B9")
+  for step in [pin("B9"), "Choose the pins"] { tab.click(step) }
+  tab.reload()
+  wait(1s)
+  expect tab.is_visible("You’ve chosen 0 pins.") and offer(tab) == (none, false)
+  tab.click("Let the page choose")
+  expect_offer(tab, plain, "Tricky")
 }
