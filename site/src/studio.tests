@@ -1,5 +1,7 @@
 import json
 import test_tabs { BrowserTab, css, open_tab, role, wait }
+import ./rules/challenge { Challenge }
+import ./rules/difficulty { difficulty_of }
 import ./rules/lace_code
 import ./rules/link { Link }
 import ./steps { cell, enter, pin, six_pins, stencil }
@@ -465,4 +467,114 @@ test "the last pin can be taken off, and the page can be left to choose while th
   expect tab.is_visible("You’ve chosen 0 pins.") and offer(tab) == (none, false)
   tab.click("Let the page choose")
   expect_offer(tab, plain, "Tricky")
+}
+
+type PinAction = cut | switch | give_up | undo | redo | change_tabs
+
+// A slow model of the studio. It has no pins of its own while the page chooses.
+data Model { stencils: Stencils, own: List<Text>? = none }
+
+fn Model.link(self) -> Text {
+  var name = lace_code.encode(@stencils)
+  for strip in strips {
+    if @own is some(own) and own.has(strip.name()) { name.add("-{strip.name()}") }
+  }
+
+  name
+}
+
+fn Model.pins(self) -> List<Text> {
+  if @own is some(own) { return own }
+  (Challenge.named(@link()) else panic("it has no twin")).puzzle.clues.map(clue => clue.name())
+}
+
+test "cuts and pins are undone in order, and two tabs only ever offer what they show" {
+  set_time_limit(240s)
+  var rng = random.new(each(1, 2))
+  tabs = [open_pins(), open_pins()]
+  var trail: List<Model> = [Model { stencils: stencils_from("#.#.##.## ##.#####. #.######.") }]
+  var at = 0, author = 0, side = 0
+  for _ in 0..24 {
+    tab = tabs[side]
+    var model = copy trail[at]
+    match if rng.below(4) == 0 { PinAction.switch } else { PinAction.all[rng.below(6)] } {
+      :cut => {
+        tab.click(cell(8))
+        model.stencils[8] = not model.stencils[8]
+      }
+      :switch => {
+        name = ["A3", "A6", "A22", "B27"][rng.below(4)]
+        tab.press_in(css("[data-strip={name}]"), "space")
+        pins = model.pins()
+        model.own = if pins.has(name) { pins.filter(it => it != name) } else { pins + [name] }
+      }
+      :give_up => if model.own is not none {
+        tab.click("Let the page choose")
+        model.own = none
+      }
+      :undo => if side == author and at > 0 {
+        tab.click("Undo")
+        at -= 1
+        model = trail[at]
+      }
+      :redo => if side == author and at < trail.size - 1 {
+        tab.click("Redo")
+        at += 1
+        model = trail[at]
+      }
+      :change_tabs => side = 1 - side
+    }
+
+    if model != trail[at] {
+      earlier = trail[if side == author { 0 } else { at }..at + 1]
+      trail = earlier + [model]
+      at = trail.size - 1
+      author = side
+    }
+
+    // In a test, a worker takes 10 ms.
+    pause = [0ms, 6ms, 1s][rng.below(3)]
+    wait(pause)
+    level = Challenge.named(model.link()).map(opened => difficulty_of(opened.puzzle))
+    link: Text? = if level is none { none } else { "?play={model.link()}" }
+    for number, shown in tabs {
+      expect stencil(shown) == if model.stencils[8] { "#.#.##.##" } else { "#.#.##.#." }
+      expect shown.is_disabled("Undo") == (number != author or at == 0)
+      expect shown.is_disabled("Redo") == (number != author or at == trail.size - 1)
+      expect shown.is_visible("Let the page choose") == (model.own is not none)
+      if pause != 1s and shown.is_visible("Checking…") {
+        expect offer(shown) == (none, false)
+        continue
+      }
+
+      expect_bright(shown, model.pins().join(" "))
+      expect offer(shown) == (link, level == :trial_and_error)
+      expect shown.texts(css(".level")).join("") == (level?.label else "")
+    }
+  }
+}
+
+test "a cut that lets other stencils fit the designer's pins takes the link away, and not the pins" {
+  tab = open_pins()
+  save_pinned(tab, six_pins)
+  tab.click(cell(0))
+  wait(1s)
+  expect offer(tab) == (none, false) and tab.is_visible(too_few)
+  expect_bright(tab, "A6 B9 C2 C4 C16 C19")
+  tab.click("Undo")
+  expect_offer(tab, six_pins, "Fiendish")
+}
+
+test "all 81 pins are on the screen, and clear of the tools" {
+  set_time_limit(120s)
+  tab = open_pins()
+  for width in [1280, 900, 390] {
+    tab.resize(width, 800)
+    (above, beside) = (tab.bounding_box(css(".toolbar")), tab.bounding_box(css(".stencils")))
+    heads = tab.bounding_boxes(css(".pin circle"))
+    expect heads.size == 81 and not tab.overflows_horizontally(css("html"))
+    for head in heads {
+      expect head.x >= 0.0 and not head.overlaps(above) and not head.overlaps(beside)
+    }
+  }
 }
