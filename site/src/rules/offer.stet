@@ -5,7 +5,7 @@ import ./difficulty { Difficulty, difficulty_of }
 import ./generator { puzzle_for }
 import ./grid { Strip, strips }
 import ./link { Link }
-import ./puzzle { makes_a_puzzle }
+import ./puzzle { count_alike, makes_a_puzzle }
 import ./stencils { Stencils }
 
 // A plain link names no pins, so `pins` has those that it opens.
@@ -33,7 +33,11 @@ pub fn offer_for(design: Design) -> Offer? {
   claim (result is not none) == makes_a_puzzle(design.stencils, design.own_pins() else strips)
 
   // A link that named no pins would be a plain one, and open the page's.
-  if design.own_pins() is some([]) { return none }
+  if design.own_pins() is some([]) {
+    // With no pins, any other stencils fit.
+    prove count_alike(design.stencils.with_item_at(0, not design.stencils[0]), design.stencils, [])
+    return none
+  }
 
   link = Link { stencils: design.stencils, pins: design.own_pins() else [] }
   puzzle = (try Challenge.linked(link)).puzzle
