@@ -55,3 +55,42 @@ These follow README.md or aren't ruled out by it, but could hurt a user.
 6. **Pins that are all 0 are refused even when SPEC.md would allow them.** Keep only each stencil's top
    corner, and choose the 78 pins that show 0. The studio says "Other stencils fit your pins too",
    though only a set with an empty stencil does.
+
+## 2027-01-08, at dd526ce
+
+No new bug was found. The one above is still there, and has a slightly worse case:
+`lace-30e435d-A14-A15-A21-A22-A23-A24-A25-A26-A27-C16-C19-C23-C24-C25-C26-C27` draws the lace 112
+pixels wide on a screen of 390.
+
+### What was tried
+
+The release build was driven in Chromium, at what the review above left out.
+
+- **What's drawn and worded partway through a puzzle,** against a separate model made of real
+  triangles. There were 344 games from random marks, some of them wrong, at widths of 390 and 1280.
+  Every tile's shade, and each pin's count and verdict along the line that its shaft points, agreed.
+  So did 1,032 strip cards on all 81 strips, with their factors, splits, lit tiles and outlined cells,
+  and 2,633 hints, of which 17 weighed two strips.
+- **Input:** a touch on every cell and on each of the studio's pins, a long press, turning the phone,
+  double clicks that change the screen, a held Enter, and shortcuts or Back with How to play open.
+- **Hosting:** copied links from a subfolder or an address with extra parameters, a link cut short at
+  each letter of its pins, dealing once the scripts can't be fetched, and a worker that takes 20 s to
+  load. The studio's link waits for it, and then comes.
+- **Two windows:** marking in turn, or after one was frozen, lost nothing. A script that clicked in both
+  at once, on different puzzles, did lose some marks, but one person couldn't click that way.
+- **Size and time:** with 1,000 saved links, the book appears in 0.2 s, its last section fills in over
+  23 s, and a mark takes 0.1 s. The slowest hint with 81 pins took 0.12 s, and the slowest of some 2,700
+  cuts in the studio took 0.24 s. After 400 shuffles there was still just one worker.
+- **The loops that place pins and their names on a phone,** which have no bound. Searches on a copy of
+  them in JavaScript found no pins for which they fail to end.
+
+### For the owner to decide
+
+Neither SPEC.md nor README.md rules these out, but they could hurt a user.
+
+1. **A light high-contrast theme hides the lace.** With forced colors on white, the tiles that are sure
+   to remain, the pins' shafts and the book's puzzle numbers stay ivory, and can hardly be seen. In the
+   studio, the pins that are off are the ones that stand out.
+2. **The top row of links doesn't fit a small phone.** With a touch screen, every screen is about 366
+   pixels wide at least. So at 360 the page slides sideways a little, and at 320 "How to play" is cut
+   off as "How to". The test of a small phone passes, and without touch the row does fit in 360.
