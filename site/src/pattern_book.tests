@@ -82,6 +82,16 @@ test "the last section lists begun puzzles and then found ones, latest first" {
   expect last_section(shelf) == [full, hard]
 }
 
+test "a puzzle that plain steps solve is Fiendish, beside its title and in the last section" {
+  name = "lace-7417aa1-A23-B2-B4-B14-C3-C11-C14-C25"
+  tab = open_tab("/?play={name}")
+  wait(1s)
+  expect tab.texts(css("h2 + .level")) == ["Fiendish"]
+  tab.click(cell(0))
+  tab.click("Pattern book")
+  expect last_section(tab) == ["{name} Fiendish begun"]
+}
+
 const one_mark = `{"marks":["kept"` + `,"open"`.repeat(26) + "]}"
 
 fn found_record(picture: Str) -> Text { `{"found":` + json.encode(stencils_from(picture)) + "}" }

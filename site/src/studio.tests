@@ -276,6 +276,12 @@ test "the link, the level and the warning are for the designer's pins, and wait 
   }
 }
 
+test "four full strips get a link with no warning" {
+  tab = open_tab("/?show=studio")
+  save_pinned(tab, "lace-30e435d-A18-A27-B27-C27")
+  expect_offer(tab, "lace-30e435d-A18-A27-B27-C27", "Fiendish")
+}
+
 test "pins that other stencils also fit get no link and no level, and nor do no pins at all" {
   tab = open_tab("/?show=studio")
   save_pinned(tab, each("lace-4eaa43f-A6-B9-C2-C4-C16", "lace-4eaa43f"))

@@ -67,3 +67,17 @@ test "a hint from two strips lights both of their pins, and opens the second" {
   expect tab.count(css(".lit[data-strip=A3], .lit[data-strip=B2]")) == 2
   expect tab.is_visible("Strip B2 has 2 pieces")
 }
+
+test "a plain step on a long strip comes in the usual stages" {
+  tab = open_tab("/?play=lace-30e435d-A18-A27-B27-C27")
+  tab.click("Hint")
+  expect tab.is_visible("Look at strip A18. It settles a cell by itself.")
+  expect tab.is_visible("Strip A18 has 35 pieces")
+  tab.click("Show me")
+  expect tab.texts(css(".hint p")) == [
+    "If the large stencil’s left edge cell were cut, A18 would have at most 18. "
+      + "It has 35, so that cell is kept.",
+  ]
+  tab.click("Mark it")
+  expect stencil(tab) == "?#???????"
+}

@@ -1,5 +1,6 @@
 import random
 import ./book { entries }
+import ./challenge { Challenge }
 import ./generator { puzzle_for, random_stencils }
 import ./grid { strips }
 import ./stencils { stencils_from }
@@ -23,6 +24,16 @@ test level_with {
   // These need a strip with six open cells, and one with ten.
   gentle_1, "A3 A8 A10 B11 B14 B19 C2 C6 C19 C27"    => some(:tricky)
   gentle_1, "A3 A10 B2 B11 B14 B19 C2 C6 C19 C27"    => some(:trial_and_error)
+}
+
+test "a puzzle that needs plain steps on long strips is Fiendish, if hints then solve it" {
+  (name, level) = each(
+    ("lace-30e435d-A18-A27-B27-C27", Difficulty.fiendish),
+    ("lace-7417aa1-A23-B2-B4-B14-C3-C11-C14-C25", :fiendish),
+    ("lace-6ce5557-A10-A13-A20-A23-B15-B19-C7-C10-C11-C12-C18-C24", :trial_and_error),
+    ("lace-4eaa43f-A3-A14-A22-B12-B15-B27-C2-C5-C7-C10", :trial_and_error),
+  )
+  expect Challenge.named(name).map(opened => difficulty_of(opened.puzzle)) == level
 }
 
 test "the book's puzzles have the levels that it gives them" {

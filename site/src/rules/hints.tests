@@ -1,4 +1,5 @@
 import ./book { entries }
+import ./challenge { Challenge }
 import ./grid { strips }
 import ./marks { blank, marks_of }
 import ./samples { pascal }
@@ -90,4 +91,40 @@ test "a hint names the cell that it means" {
   )
   expect Hint { cell, is_kept: true, reason: :no_short_argument }.explanation()
     == "The {name} cell is kept."
+}
+
+fn opened(name: Str) -> Puzzle { (Challenge.named(name) else panic("it opens")).puzzle }
+
+// The hints that someone follows from a blank start, until there's one with no reason.
+fn reasoned_hints(name: Str) -> List<Hint> {
+  puzzle = opened(name)
+  var marks = blank, hints = List<Hint>()
+  while hint_for(puzzle, marks) is some(hint) and hint.reason is :forced(_, _) {
+    marks[hint.cell] = mark_for(hint.is_kept)
+    hints.push(hint)
+  }
+
+  hints
+}
+
+test "full strips give a reason to keep every cell, however many are open" {
+  hints = reasoned_hints("lace-30e435d-A18-A27-B27-C27")
+  expect hints.size == 27
+  for hint in hints {
+    expect hint.is_kept and hint.nudge().starts_with("Look at strip")
+  }
+}
+
+test "hints take the plain steps, and only then say that there's no short argument" {
+  hints = reasoned_hints("lace-6ce5557-A10-A13-A20-A23-B15-B19-C7-C10-C11-C12-C18-C24")
+  expect hints.sorted_by(hint => hint.cell).map(hint => hint.explanation()) == [
+    "If the large stencil’s upper center cell were cut, A10 would have at most 2. "
+      + "It has 8, so that cell is kept.",
+    "If the large stencil’s left corner cell were cut, C7 would have exactly 0. "
+      + "It has 8, so that cell is kept.",
+    "If the large stencil’s lower left cell were cut, C10 would have at most 2. "
+      + "It has 8, so that cell is kept.",
+  ]
+  expect reasoned_hints("lace-7417aa1-A23-B2-B4-B14-C3-C11-C14-C25").size == 27
+  expect reasoned_hints("lace-537f957-A13-A19-A25-B15-B19-B24-C13-C19-C23-C25").is_empty()
 }
