@@ -8,7 +8,7 @@ import ./marks { Bounds, Marks, agrees, blank, mark_for }
 import ./puzzle { Puzzle }
 import ./search { Clue, find_fit, fits }
 import ./stencils { Cell, Stencils, pieces_in, position_of, scale_of }
-import ./tally { span_of }
+import ./tally { span_of, standing_of }
 
 pub type Reason =
   | mistake
@@ -50,6 +50,13 @@ pub fn hint_for(puzzle: Puzzle, marks: Marks) -> Hint? {
     no_one_clue_helps(puzzle.clues, marks, puzzle.solution, 9)
   }
 
+  // Nor while a wrong mark would at once make some pin too many or too few.
+  claim if result is some(hint) and hint.reason is :no_short_argument {
+    every clue in puzzle.clues {
+      every cell in 0..27 { not is_plain(clue, cell, marks, puzzle.solution) }
+    }
+  }
+
   solution = puzzle.solution
   for cell in 0..27 {
     if marks[cell] == mark_for(not solution[cell]) {
@@ -67,6 +74,11 @@ pub fn hint_for(puzzle: Puzzle, marks: Marks) -> Hint? {
   proof has_an_alternative(marks, step.clues, cell, solution)
   otherwise = possible_counts(contrary(marks, cell, solution), step.clues)
   Hint { cell, is_kept: solution[cell], reason: :forced(step.clues, otherwise) }
+}
+
+// A step is plain when marking an open cell the wrong way makes a pin too many or too few.
+fn is_plain(clue: Clue, cell: Cell, marks: Marks, solution: Stencils) -> Bool {
+  marks[cell] == :open and standing_of(clue, contrary(marks, cell, solution)) is :over | :under
 }
 
 // Some way of finishing the marks gives the last clue's strip this count, and meets any before it.

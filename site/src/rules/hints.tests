@@ -1,9 +1,10 @@
+import random
 import ./book { entries }
 import ./challenge { Challenge }
-import ./grid { strips }
+import ./grid { strips, tiles }
 import ./marks { blank, marks_of }
 import ./samples { pascal }
-import ./stencils { Stencils, stencils_from }
+import ./stencils { Stencils, remains, stencils_from }
 
 expect shortfall([4], 6).text() == "exactly 4"
 expect shortfall([0, 2, 4], 6).text() == "at most 4"
@@ -127,4 +128,57 @@ test "hints take the plain steps, and only then say that there's no short argume
   ]
   expect reasoned_hints("lace-7417aa1-A23-B2-B4-B14-C3-C11-C14-C25").size == 27
   expect reasoned_hints("lace-537f957-A13-A19-A25-B15-B19-B24-C13-C19-C23-C25").is_empty()
+}
+
+// The pieces on a strip if all the open cells go one way, counted tile by tile.
+fn pieces_if(clue: Clue, marks: Marks, keeps_open: Bool) -> Int {
+  var stencils = [false; 27]
+  for cell, mark in marks {
+    stencils[cell] = mark == :kept or (mark == :open and keeps_open)
+  }
+
+  tiles.count(tile => clue.strip().holds(tile) and remains(stencils, tile))
+}
+
+test "with long strips, a hint only gives up when no wrong mark would show, and quotes true counts" {
+  set_time_limit(120s)
+  var rng = random.new(1)
+  long_strips = strips.filter(strip => strip.row >= 9)
+  var guesses = 0, long_steps = 0
+  for _ in 0..40 {
+    solution = generator.random_stencils(edit rng)
+    puzzle = Puzzle.of(solution, rng.sample(long_strips, 10)) else continue
+    var marks = blank
+    while hint_for(puzzle, marks) is some(hint) {
+      if hint.reason is :no_short_argument {
+        guesses += 1
+        for cell, mark in marks {
+          if mark != :open { continue }
+          wrong = contrary(marks, cell, solution)
+          for clue in puzzle.clues {
+            expect pieces_if(clue, wrong, false) <= clue.count <= pieces_if(clue, wrong, true)
+          }
+        }
+      } else if hint.clues() is [clue] and clue.open_cells(Bounds(marks)).size > 9 {
+        long_steps += 1
+        wrong = contrary(marks, hint.cell, solution)
+        (least, most) = (pieces_if(clue, wrong, false), pieces_if(clue, wrong, true))
+        expect least > clue.count or most < clue.count
+        quoted: Text = if least == most {
+          "exactly {least}"
+        } else if most < clue.count {
+          "at most {most}"
+        } else {
+          "at least {least}"
+        }
+
+        expect hint.explanation()
+          .contains("{clue.name()} would have {quoted}. It has {clue.count},")
+      }
+
+      marks[hint.cell] = mark_for(hint.is_kept)
+    }
+  }
+
+  expect guesses >= 20 and long_steps >= 20
 }
