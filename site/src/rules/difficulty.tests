@@ -23,7 +23,7 @@ test level_with {
   gentle_1, "A3 A8 A10 B2 B11 B19 C2 C6 C19 C27"     => some(:gentle)
   // These need a strip with six open cells, and one with ten.
   gentle_1, "A3 A8 A10 B11 B14 B19 C2 C6 C19 C27"    => some(:tricky)
-  gentle_1, "A3 A10 B2 B11 B14 B19 C2 C6 C19 C27"    => some(:trial_and_error)
+  gentle_1, "A3 A10 B2 B11 B14 B19 C2 C6 C19 C27"    => some(:fiendish)
 }
 
 test "a puzzle that needs plain steps on long strips is Fiendish, if hints then solve it" {

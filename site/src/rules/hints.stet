@@ -1,6 +1,6 @@
 // Hints: the next cell to mark, and the reason for it.
 import ./deduction {
-  contrary, forces, forces_no_cell, is_one_or_two_of, next_step, no_one_clue_helps,
+  Step, contrary, forces, forces_no_cell, is_one_or_two_of, is_sound, next_step, no_one_clue_helps,
 }
 import ./generator
 import ./grid { position_name }
@@ -68,6 +68,7 @@ pub fn hint_for(puzzle: Puzzle, marks: Marks) -> Hint? {
   bounds = Bounds(marks)
   simplest_first = puzzle.clues.sorted_by(clue => clue.open_cells(bounds).size)
   step = next_step(solution, marks, simplest_first, generator.fiendish)
+    else plain_step(solution, marks, simplest_first)
     else return Hint { cell: first_open, is_kept: solution[first_open], reason: :no_short_argument }
 
   cell = step.cells[0]
@@ -77,8 +78,28 @@ pub fn hint_for(puzzle: Puzzle, marks: Marks) -> Hint? {
 }
 
 // A step is plain when marking an open cell the wrong way makes a pin too many or too few.
-fn is_plain(clue: Clue, cell: Cell, marks: Marks, solution: Stencils) -> Bool {
+spec fn is_plain(clue: Clue, cell: Cell, marks: Marks, solution: Stencils) -> Bool {
   marks[cell] == :open and standing_of(clue, contrary(marks, cell, solution)) is :over | :under
+}
+
+// Such a step takes no search, so it doesn't matter how many open cells its strip has.
+fn plain_step(solution: Stencils, marks: Marks, clues: [Clue]) -> Step? {
+  claim if result is some(step) { is_sound(step, marks, solution) }
+  claim if result is some(step) { step.clues is [clue] and clues.has(clue) }
+  claim (result is none) == every clue in clues {
+    every cell in 0..27 { not is_plain(clue, cell, marks, solution) }
+  }
+
+  for clue in clues {
+    for cell in 0..27 {
+      if marks[cell] != :open { continue }
+      if standing_of(clue, contrary(marks, cell, solution)) is :over | :under {
+        return Step { clues: [clue], cells: [cell] }
+      }
+    }
+  }
+
+  none
 }
 
 // Some way of finishing the marks gives the last clue's strip this count, and meets any before it.

@@ -123,8 +123,8 @@ test "hints take the plain steps, and only then say that there's no short argume
       + "It has 8, so that cell is kept.",
     "If the large stencil’s left corner cell were cut, C7 would have exactly 0. "
       + "It has 8, so that cell is kept.",
-    "If the large stencil’s lower left cell were cut, C10 would have at most 2. "
-      + "It has 8, so that cell is kept.",
+    "If the large stencil’s lower left cell were cut, C11 would have at most 6. "
+      + "It has 12, so that cell is kept.",
   ]
   expect reasoned_hints("lace-7417aa1-A23-B2-B4-B14-C3-C11-C14-C25").size == 27
   expect reasoned_hints("lace-537f957-A13-A19-A25-B15-B19-B24-C13-C19-C23-C25").is_empty()
