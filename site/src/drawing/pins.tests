@@ -1,4 +1,4 @@
-import test_tabs { BoundingBox, css, open_tab }
+import test_tabs { BoundingBox, BrowserTab, css, open_blank_tab, open_tab }
 import ../rules/grid { strips }
 import ../steps { cell, pin }
 import ./shapes { Point }
@@ -13,11 +13,29 @@ fn all_pins(count: Int, first: Int = 0) -> Text {
   strips[first..first + count].map(strip => "-{strip.name()}").join("")
 }
 
-test "at 390 pixels wide, up to 16 pins are 24 across, on the screen and apart" {
+const crowded = [
+  "lace-4eaa43f-A15-A21-A22-A23-A24-A25-A26-A27-B9-C16-C19-C23-C24-C25-C26-C27",
+  "lace-30e435d-A14-A15-A21-A22-A23-A24-A25-A26-A27-C16-C19-C23-C24-C25-C26-C27",
+]
+
+// The longest guide runs along the foot of the lace.
+fn lace_width(tab: BrowserTab) -> F64 {
+  var width = 0.0
+  for guide in tab.bounding_boxes(css(".guide.major")) { width = max(width, guide.width) }
+  width
+}
+
+test "at 390 pixels wide, the lace is 200 or more, and up to 16 pins are 24 across and apart" {
   set_time_limit(120s)
-  (name, count) = each(("gentle-2", 11), ("lace-30e435d-A1{all_pins(15, first: 12)}", 16))
+  (name, count) = each(
+    ("gentle-2", 11),
+    ("lace-30e435d-A1{all_pins(15, first: 12)}", 16),
+    (crowded[0], 16),
+    (crowded[1], 16),
+  )
   tab = open_tab("/?play={name}")
   tab.resize(390, 800)
+  expect lace_width(tab) >= 200.0
   heads = tab.bounding_boxes(css(".pin circle"))
   expect heads.size == count and not tab.overflows_horizontally(css("html"))
   (above, below) = (tab.bounding_box(css(".toolbar")), tab.bounding_box(css(".stencils")))
@@ -28,6 +46,28 @@ test "at 390 pixels wide, up to 16 pins are 24 across, on the screen and apart" 
       expect center_of(head).distance(center_of(other)) >= head.width
     }
   }
+}
+
+test "a tap on each crowded pin chooses its own strip" {
+  set_time_limit(120s)
+  name = crowded[each(0, 1)]
+  tab = open_blank_tab()
+  tab.add_touch_screen()
+  tab.resize(390, 800)
+  tab.visit("/?play={name}")
+  for strip in name.split('-').list()[2..] {
+    tab.tap(pin(strip))
+    expect tab.has_text(css(".strip-card h3"), "Strip {strip} has")
+  }
+}
+
+test "pins that aren't crowded leave the lace its usual width" {
+  tab = open_tab("/?play=lace-4eaa43f")
+
+  // The page fits in this height, so it has no scroll bar, as on a phone.
+  tab.resize(390, 1200)
+  expect lace_width(tab).round() == 304.0
+  for head in tab.bounding_boxes(css(".pin circle")) { expect head.width >= 24.0 }
 }
 
 // Whether a round head reaches into a box.
