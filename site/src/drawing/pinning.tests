@@ -1,4 +1,4 @@
-import random
+import random { Rng }
 import ../rules/grid { strips }
 import ./shapes { lace_center }
 
@@ -35,6 +35,71 @@ test "so are 16 pins that are scattered, or bunched together" (seed: u32) {
   (first, spread) = (rng.below(81), 16 + rng.below(66))
   chosen = rng.sample(List.filled_by(spread, at => strips[(first + at) % 81]), 16)
   expect_large_and_apart(strips.filter(strip => chosen.has(strip)))
+}
+
+fn distance_from_line(point: Point, a: Point, b: Point) -> F64 {
+  (across, down) = (b.x - a.x, b.y - a.y)
+  share = ((point.x - a.x) * across + (point.y - a.y) * down) / (across * across + down * down)
+  along = share.clamp(0.0, 1.0)
+  point.distance(Point { x: a.x + along * across, y: a.y + along * down })
+}
+
+// What a player needs of any pins on a screen 390 pixels wide, of which the picture has 351 or
+// more.
+fn expect_easy_to_read(pinned: [Strip]) {
+  Pinning { pins, radius, frame } = pinning_for(pinned, true)
+  pixels = 351.0 / frame.width()
+  expect 540.0 * pixels >= 200.0
+  expect 2.0 * radius * pixels >= if pinned.size <= 16 { 24.0 } else { 18.0 }
+  for at, pin in pins {
+    expect frame.around(pin.head, radius) == frame
+    for other_at, other in pins {
+      if other_at == at { continue }
+      expect pin.head.distance(other.head) > 2.0 * radius
+      expect distance_from_line(pin.head, other.head, other.entry) > radius
+    }
+  }
+}
+
+// Pins in up to four bunches, which often meet at the lace's corners.
+fn random_pins(edit rng: Rng, count: Int) -> List<Strip> {
+  centers = List.filled_by(1 + rng.below(4), _ => if rng.below(2) == 0 {
+    27 * rng.below(3)
+  } else {
+    rng.below(81)
+  })
+
+  var chosen = Set<Strip>(), reach = 1
+  while chosen.size < count {
+    at = centers[rng.below(centers.size)] + rng.below(2 * reach) - reach
+    strip = strips[at.floor_mod(81)]
+    if not chosen.has(strip) { chosen.add(strip) } else if rng.below(4) == 0 { reach += 1 }
+  }
+
+  strips.filter(strip => chosen.has(strip))
+}
+
+test "on a phone, any pins leave the lace 200 wide, and no head covers another or its shaft" {
+  var rng = random.new(1)
+  for _ in 0..1000 { expect_easy_to_read(random_pins(edit rng, 16)) }
+  for count in 1..=81 {
+    for _ in 0..10 { expect_easy_to_read(random_pins(edit rng, count)) }
+  }
+}
+
+test "so it is while pins are moved, one at a time, to make the lace as small as they can" {
+  set_time_limit(120s)
+  var rng = random.new(each(0..8))
+  var pinned = random_pins(edit rng, 16)
+  for _ in 0..400 {
+    (dropped, added) = (pinned[rng.below(pinned.size)], strips[rng.below(81)])
+    if pinned.has(added) { continue }
+    moved = strips.filter(strip => strip == added or (strip != dropped and pinned.has(strip)))
+    expect_easy_to_read(moved)
+    if pinning_for(moved, true).frame.width() >= pinning_for(pinned, true).frame.width() {
+      pinned = moved
+    }
+  }
 }
 
 test "names are in the frame, near their pins, and clear of every head and of one another" {
