@@ -2,39 +2,31 @@ import random { Rng }
 import ../rules/grid { strips }
 import ./shapes { lace_center }
 
-fn expect_large_and_apart(pinned: [Strip]) {
-  Pinning { pins, radius, frame } = pinning_for(pinned, true)
-  expect 2.0 * radius * 351.0 / frame.width() >= 24.0
-
-  // The most crowded pins that have been found shrink the lace by a third.
-  expect frame.width() < lace_frame.width() / 0.6
-  for at, pin in pins {
-    expect frame.left <= pin.head.x - radius and pin.head.x + radius <= frame.right
-    expect frame.top <= pin.head.y - radius and pin.head.y + radius <= frame.bottom
-    for other in pins[..at] { expect pin.head.distance(other.head) > 2.0 * radius }
-
-    // It's further out along the line that shapes.tests finds to be its strip's.
-    usual = pin_for(pinned[at], [])
-    expect pin.entry == usual.entry
-    detour =
-      pin.head.distance(usual.head) + usual.head.distance(pin.entry) - pin.head.distance(pin.entry)
-    expect detour.abs() < 0.001
+fn distance_from_shaft(point: Point, pin: Pin) -> F64 {
+  shaft = pin.shaft()
+  var least = point.distance(pin.head)
+  for at in 1..shaft.size {
+    least = min(least, distance_from_line(point, shaft[at - 1], shaft[at]))
   }
+
+  least
 }
 
-test "on a phone, any run of up to 16 neighboring pins is large, in the frame and apart" {
-  for first in 0..81 {
-    for count in 1..=16 {
-      expect_large_and_apart(List.filled_by(count, at => strips[(first + at) % 81]))
+// Its sign tells which side of the line the point is on.
+fn turn(a: Point, b: Point, point: Point) -> F64 {
+  (b.x - a.x) * (point.y - a.y) - (b.y - a.y) * (point.x - a.x)
+}
+
+fn shafts_cross(one: Pin, other: Pin) -> Bool {
+  (first, second) = (one.shaft(), other.shaft())
+  for at in 1..first.size {
+    for other_at in 1..second.size {
+      (a, b, c, d) = (first[at - 1], first[at], second[other_at - 1], second[other_at])
+      if turn(a, b, c) * turn(a, b, d) < 0.0 and turn(c, d, a) * turn(c, d, b) < 0.0 { return true }
     }
   }
-}
 
-test "so are 16 pins that are scattered, or bunched together" (seed: u32) {
-  var rng = random.new(seed)
-  (first, spread) = (rng.below(81), 16 + rng.below(66))
-  chosen = rng.sample(List.filled_by(spread, at => strips[(first + at) % 81]), 16)
-  expect_large_and_apart(strips.filter(strip => chosen.has(strip)))
+  false
 }
 
 fn distance_from_line(point: Point, a: Point, b: Point) -> F64 {
@@ -53,12 +45,36 @@ fn expect_easy_to_read(pinned: [Strip]) {
   expect 2.0 * radius * pixels >= if pinned.size <= 16 { 24.0 } else { 18.0 }
   for at, pin in pins {
     expect frame.around(pin.head, radius) == frame
+
+    // However it bends, its point is on the line that shapes.tests finds to be its strip's.
+    usual = pin_for(pinned[at], [])
+    last = pin.bends.last() else pin.head
+    expect pin.entry == usual.entry and turn(usual.entry, usual.head, last).abs() < 0.001
+    expect last.distance(usual.head) < max(last.distance(pin.entry), usual.head.distance(pin.entry))
+
     for other_at, other in pins {
       if other_at == at { continue }
       expect pin.head.distance(other.head) > 2.0 * radius
-      expect distance_from_line(pin.head, other.head, other.entry) > radius
+      expect distance_from_shaft(pin.head, other) > radius
+      expect not shafts_cross(pin, other)
+      for point in pin.shaft() { expect distance_from_shaft(point, other) > 4.0 }
     }
   }
+}
+
+test "on a phone, any run of up to 16 neighboring pins is large, in the frame and apart" {
+  for first in 0..81 {
+    for count in 1..=16 {
+      expect_easy_to_read(List.filled_by(count, at => strips[(first + at) % 81]))
+    }
+  }
+}
+
+test "so are 16 pins that are scattered, or bunched together" (seed: u32) {
+  var rng = random.new(seed)
+  (first, spread) = (rng.below(81), 16 + rng.below(66))
+  chosen = rng.sample(List.filled_by(spread, at => strips[(first + at) % 81]), 16)
+  expect_easy_to_read(strips.filter(strip => chosen.has(strip)))
 }
 
 // Pins in up to four bunches, which often meet at the lace's corners.

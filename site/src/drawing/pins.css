@@ -15,7 +15,14 @@
 .undecided, .undecided * { transition: fill 0s 250ms, stroke 0s 250ms }
 
 circle { fill: var(--head); stroke: var(--edge); stroke-width: 1.5; paint-order: stroke }
-.shaft { stroke: var(--edge); stroke-width: 1.5; stroke-linecap: round }
+
+.shaft {
+  fill: none;
+  stroke: var(--edge);
+  stroke-width: 1.5;
+  stroke-linecap: round;
+  stroke-linejoin: round;
+}
 
 text {
   fill: var(--figure);

@@ -32,7 +32,7 @@ pub view Pins(clues: [Clue], pinning: Pinning, marks: Marks, lit: [Strip], on.ch
       class="shaft {standing_of(clue, marks).name}"
       class.lit={lit.has(clue.strip())}
       data-shaft={clue.name()}
-      points={outline([pinning.pins[at].head, pinning.pins[at].entry])}
+      points={outline(pinning.pins[at].shaft())}
     />
   }
 
@@ -101,7 +101,7 @@ pub view PinSwitches(stencils: Stencils, pinning: Pinning, chosen: List<Strip>?,
     }
 
     for at, pin in pinning.pins key at {
-      <polyline class="shaft {look_of(@is_on[at])}" points={outline([pin.head, pin.entry])}/>
+      <polyline class="shaft {look_of(@is_on[at])}" points={outline(pin.shaft())}/>
     }
 
     for at, clue in @clues key at {

@@ -61,6 +61,18 @@ test "a tap on each crowded pin chooses its own strip" {
   }
 }
 
+test "neighboring pins bend apart on a phone, and still end at their own strips" {
+  tab = open_tab("/?play=warmup-1")
+  shafts = ["A1", "A2", "C19"].map(name => css("[data-shaft={name}]"))
+  straight = shafts.map(shaft => tab.attribute(shaft, "points") else "")
+  tab.resize(390, 800)
+  for at, shaft in shafts {
+    drawn = tab.attribute(shaft, "points") else ""
+    expect drawn.words().list().size == [4, 4, 2][at]
+    expect drawn.cut_last(' ').1 == straight[at].cut_last(' ').1
+  }
+}
+
 test "pins that aren't crowded leave the lace its usual width" {
   tab = open_tab("/?play=lace-4eaa43f")
 
