@@ -35,6 +35,26 @@ async function contrastsWithin(selector, pictures) {
   });
 }
 
+// This runs in the page. It puts each piece of text that's meant to be read in an element of its own.
+function markWords() {
+  const top = document.querySelector("dialog") ?? document.body;
+  for (const element of document.querySelectorAll("[data-words]")) delete element.dataset.words;
+  for (const element of top.querySelectorAll("*")) {
+    if (!element.checkVisibility() || element.closest(":disabled, .sr-only")) continue;
+    for (const node of [...element.childNodes]) {
+      if (node.nodeType !== Node.TEXT_NODE || node.data.trim() === "") continue;
+      if (element instanceof SVGElement) {
+        element.dataset.words = "";
+      } else {
+        const words = document.createElement("plain-words");
+        words.dataset.words = "";
+        node.replaceWith(words);
+        words.append(node);
+      }
+    }
+  }
+}
+
 await withTab(async (tab) => {
   let theme;
 
@@ -62,8 +82,28 @@ await withTab(async (tab) => {
     process.exitCode = 1;
   }
 
-  await tab.send("Emulation.setDeviceMetricsOverride",
-    { width: 1100, height: 1700, deviceScaleFactor: 2, mobile: false });
+  // All the text on the screen needs 4.5 to 1, and each of these drawings needs 3 to 1.
+  async function expectReadable(...drawings) {
+    for (const selector of drawings) await expectContrast(selector, 3);
+    await tab.run(markWords);
+    await expectContrast("[data-words]", 4.5);
+  }
+
+  // An undecided tile is 3 to 1 from both the page's color and a sure tile's.
+  async function expectTilesApart(tiles) {
+    await expectContrast(`${tiles}:not(.sure, .gone)`, 3, 6);
+    await expectContrast(`${tiles}.sure`, 18);
+  }
+
+  async function clickCells(...cells) {
+    for (const cell of cells) await tab.click(`#cell-${cell}`);
+  }
+
+  // Only what's in the window is measured, and a smaller one is quicker.
+  const setHeight = (height) => tab.send(
+    "Emulation.setDeviceMetricsOverride",
+    { width: 1000, height, deviceScaleFactor: 2, mobile: false },
+  );
 
   for (theme of ["light", "dark"]) {
     await tab.send("Storage.clearDataForOrigin", { origin: process.env.URL, storageTypes: "all" });
@@ -75,20 +115,47 @@ await withTab(async (tab) => {
       ],
     });
 
+    await setHeight(850);
     await tab.visit("?play=lace-4eaa43f");
-    for (const cell of [0, 9, 18]) await tab.click(`#cell-${cell}`);
-    await expectContrast(".tile.sure", 3);
-    await expectContrast(".shaft", 3);
-    await expectContrast("[aria-current]", 4.5);
+    await tab.waitFor(".level");
+    await clickCells(0, 9, 18);
+    await expectReadable(".tile.sure", ".shaft");
 
-    await tab.visit("?show=book");
-    await tab.waitFor(".beyond li");
-    await expectContrast(".uncut text", 4.5);
+    // This has every kind of tile and of cell, pins that are met and missed, a split and a hint.
+    await tab.visit("?play=lace-4eaa43f");
+    await tab.waitFor(".level");
+    await clickCells(1, 2, 3, 3, 4, 5, 10, 11, 11, 12, 13, 19, 19, 20, 21, 22, 23, 24, 25, 26);
+    await expectTilesApart(".lace > .tile");
+    await expectContrast(".tile.gone", 1, 1.01);
+    await tab.click("[data-strip=B27]");
+    await tab.click(".strip-card footer button");
+    await tab.click(".toolbar > :last-child");
+    await tab.waitFor(".pin.met ~ .pin.over, .pin.over ~ .pin.met");
+    await expectReadable(".tile.sure", ".shaft", ".cell.kept .face", ".crossed.kept");
+    await expectTilesApart(".flat > polygon");
+
+    await tab.visit("?play=warmup-1");
+    await clickCells(0, 1, 2, 3, 4, 5, 5, 6, 7, 7, 8);
+    await tab.waitFor(".solved");
+    await expectReadable(".tile.sure", ".shaft", ".cell.kept .face");
 
     await tab.visit("?show=studio");
     await tab.click("#choose-pins");
     await tab.waitFor(".pin.on");
     await expectContrast(".pin.on circle", 7);
     await expectContrast(".pin.off circle", 1, 6);
+    await expectReadable(".tile.sure", ".shaft", ".cell.kept .face");
+
+    await setHeight(1700);
+    await tab.visit("?show=book");
+    await tab.waitFor(".beyond li");
+    await expectReadable(".keepsake path");
+
+    await tab.visit("?play=nonsense");
+    await expectReadable();
+
+    await tab.click("nav button");
+    await tab.click("summary");
+    await expectReadable(".keepsake path", ".cutter .kept");
   }
 });
