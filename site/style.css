@@ -124,3 +124,29 @@ b { color: var(--tint, inherit) }
   .toolbar { order: -1 }
   .toolbar h2 { font-size: 1.3rem }
 }
+
+/* A browser doesn't force the colors of an SVG drawing, so those follow the theme from here. The
+   gauze is midway between black and white. */
+@media (forced-colors: active) {
+  svg {
+    --thread: CanvasText;
+    --gauze: #7276cf;
+    --pillow: Canvas;
+    --panel: Canvas;
+    --seam: var(--gauze);
+  }
+
+  .masthead nav > [aria-current] { background: CanvasText; color: Canvas }
+}
+
+@media (forced-colors: active) and (prefers-color-scheme: light) {
+  :root {
+    --large: #b02a12;
+    --middle: #7a5600;
+    --small: #00665f;
+    --focus: #0b57d0;
+    --hint: #8a1fa8;
+    --met: #0b6329;
+    --wrong: #b8002e;
+  }
+}

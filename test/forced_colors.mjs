@@ -20,8 +20,8 @@ async function contrastsWithin(selector, pictures) {
 
   return [...document.querySelectorAll(selector)].map((element) => {
     const box = element.getBoundingClientRect();
-    const [left, top, right, bottom] =
-      [box.left, box.top, box.right, box.bottom].map((it) => Math.round(it * devicePixelRatio));
+    const [left, top] = [box.left, box.top].map((it) => Math.floor(it * devicePixelRatio));
+    const [right, bottom] = [box.right, box.bottom].map((it) => Math.ceil(it * devicePixelRatio));
     let contrast = 1;
     for (let y = top; y <= bottom; y++) {
       for (let x = left; x <= right; x++) {

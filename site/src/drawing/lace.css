@@ -57,3 +57,11 @@
   40% { transform: scale(0.3) rotate(60deg) }
   100% { transform: rotate(120deg) }
 }
+
+/* Fainter tiles would be lost, so they're smaller instead. */
+@media (forced-colors: active) {
+  .tile.faint { fill-opacity: 1; scale: 0.55 }
+  .tile.likely { fill-opacity: 1; scale: 0.7 }
+  .tile.nearly { fill-opacity: 1; scale: 0.85 }
+  .dyed .tile { fill: var(--thread) }
+}

@@ -58,3 +58,10 @@ text {
   text { font-size: calc(var(--head-radius) * 22 / 17) }
   .pin.lit circle, .pin:focus-visible circle { stroke-width: 6 }
 }
+
+@media (forced-colors: active) {
+  .shaft { stroke-width: 2.4 }
+  .met { --edge: var(--met); --head: var(--pillow) }
+  .off, .undecided { --edge: var(--gauze); --figure: var(--thread) }
+  .undecided { --head: color-mix(in srgb, var(--gauze) 40%, var(--pillow)) }
+}

@@ -59,3 +59,10 @@ text {
 }
 
 .cut text { fill-opacity: 0.6; font-weight: 400 }
+
+@media (forced-colors: active) {
+  .cut .face { stroke-opacity: 0.8 }
+  .locked .kept .face { fill-opacity: 0.75 }
+  .cell:focus-visible .rim { stroke: var(--thread) }
+  .cell text { fill: var(--thread); fill-opacity: 1 }
+}

@@ -44,3 +44,9 @@ footer small { color: var(--muted-foreground); line-height: 1.3 }
   .parts li { grid-template-columns: repeat(3, 1fr auto) 3.5rem; font-size: 0.85rem }
   .factor svg { width: 2.3rem }
 }
+
+@media (forced-colors: active) {
+  .flat polygon { fill-opacity: 1 }
+  .factor polygon:not(.crossed) { fill: var(--gauze); fill-opacity: 0.2 }
+  .factor .crossed.cut { stroke-opacity: 1 }
+}
