@@ -1,4 +1,4 @@
-import test_tabs { css, open_tab, wait }
+import test_tabs { BrowserTab, css, open_blank_tab, open_tab, wait }
 import ./steps { cell, enter, pin, six_pins, stencil, tiles_in }
 
 with test_tabs
@@ -94,6 +94,31 @@ test "every screen fits a small phone" {
   for link in ["Play", "Pattern book", "Studio", "How to play"] {
     tab.click(link)
     expect not tab.overflows_horizontally(css("html"))
+  }
+}
+
+// The page doesn't slide sideways, and the top row's four links are whole and easy to tap.
+fn expect_to_fit(tab: BrowserTab, width: Int) {
+  expect not tab.overflows_horizontally(css("html"))
+  expect not tab.overflows_horizontally(css("nav, nav > *"))
+  expect tab.texts(css("nav > *")) == ["Play", "Pattern book", "Studio", "How to play"]
+  links = tab.bounding_boxes(css("nav > *"))
+  for at, link in links {
+    expect link.x >= 0.0 and link.x + link.width <= F64(width)
+    expect link.width >= 32.0 and link.height >= 32.0
+    for other in links[..at] { expect not link.overlaps(other) }
+  }
+}
+
+test "the top row fits a small touch screen" {
+  set_time_limit(120s)
+  width = each(320, 360)
+  tab = open_blank_tab()
+  tab.add_touch_screen()
+  tab.resize(width, 640)
+  for address in ["/?play=gentle-1", "/?play=lace-4eaa43f", "/?show=book", "/?show=studio"] {
+    tab.visit(address)
+    expect_to_fit(tab, width)
   }
 }
 
