@@ -105,7 +105,7 @@ fn expect_to_fit(tab: BrowserTab, width: Int) {
   links = tab.bounding_boxes(css("nav > *"))
   for at, link in links {
     expect link.x >= 0.0 and link.x + link.width <= F64(width)
-    expect link.width >= 32.0 and link.height >= 32.0
+    expect min(link.width, link.height) >= if width <= 400 { 44.0 } else { 32.0 }
     for other in links[..at] { expect not link.overlaps(other) }
   }
 }
@@ -119,6 +119,39 @@ test "the top row fits a small touch screen" {
   for address in ["/?play=gentle-1", "/?play=lace-4eaa43f", "/?show=book", "/?show=studio"] {
     tab.visit(address)
     expect_to_fit(tab, width)
+  }
+}
+
+// These include both sides of each width at which the layout changes.
+const widths = [320, 340, 360, 390, 416, 417, 512, 513, 832, 833, 1280]
+
+fn expect_to_fit_at_every_width(tab: BrowserTab) {
+  for width in widths {
+    tab.resize(width, 640)
+    expect_to_fit(tab, width)
+    expect not tab.overflows_horizontally(css("main, .panel, dialog"))
+  }
+}
+
+test "from 320 pixels up, with touch or without, every screen and its fullest cards fit" {
+  set_time_limit(240s)
+  tab = open_blank_tab()
+  if each(true, false) { tab.add_touch_screen() }
+  tab.visit("/?play=lace-30e435d-A14-A18-A27-B27-C27")
+  wait(1s)
+  expect_to_fit_at_every_width(tab)
+  for step in ["Hint", "Show me", pin("A14"), "Split the 27"] { tab.click(step) }
+  expect_to_fit_at_every_width(tab)
+  tab.click(cell(0))
+
+  tab.visit("/?play=warmup-1")
+  enter(tab, "#####.#.#")
+  expect_to_fit_at_every_width(tab)
+
+  for step in ["Pattern book", "Studio", "Choose the pins", pin("A3"), "How to play", "Keyboard"] {
+    tab.click(step)
+    wait(1s)
+    expect_to_fit_at_every_width(tab)
   }
 }
 
