@@ -61,7 +61,7 @@ h1, h2, h3 { margin: 0; font-family: var(--font-heading); font-weight: 500 }
 
 .masthead h1 { display: flex; align-items: center; gap: 0.6rem; font-size: 1.45rem }
 .masthead img { width: 1.3em }
-.masthead nav { display: flex; align-items: center; gap: 0.15rem }
+.masthead nav { display: flex; flex-wrap: wrap; align-items: center; gap: 0.15rem }
 
 .masthead nav > * {
   padding: 0.4rem 0.75rem;
@@ -123,6 +123,20 @@ b { color: var(--tint, inherit) }
   .tools { display: contents }
   .toolbar { order: -1 }
   .toolbar h2 { font-size: 1.3rem }
+}
+
+/* The links share a row of their own, and each is still large enough for a finger. */
+@media (max-width: 26rem) {
+  .masthead nav { flex: 100%; gap: 0 }
+
+  .masthead nav > * {
+    display: grid;
+    flex: auto;
+    place-content: center;
+    min-width: 2.75rem;
+    min-height: 2.75rem;
+    padding-inline: 0.25rem;
+  }
 }
 
 /* A browser doesn't force the colors of an SVG drawing, so those follow the theme from here. The

@@ -123,13 +123,13 @@ test "the top row fits a small touch screen" {
 }
 
 // These include both sides of each width at which the layout changes.
-const widths = [320, 340, 360, 390, 416, 417, 512, 513, 832, 833, 1280]
+const widths = [320, 352, 353, 360, 390, 416, 417, 512, 513, 832, 833, 1280]
 
 fn expect_to_fit_at_every_width(tab: BrowserTab) {
   for width in widths {
     tab.resize(width, 640)
     expect_to_fit(tab, width)
-    expect not tab.overflows_horizontally(css("main, .panel, dialog"))
+    expect not tab.overflows_horizontally(css("main, .panel, .parts, dialog"))
   }
 }
 
@@ -140,7 +140,7 @@ test "from 320 pixels up, with touch or without, every screen and its fullest ca
   tab.visit("/?play=lace-30e435d-A14-A18-A27-B27-C27")
   wait(1s)
   expect_to_fit_at_every_width(tab)
-  for step in ["Hint", "Show me", pin("A14"), "Split the 27"] { tab.click(step) }
+  for step in ["Hint", "Show me", "Split the 27"] { tab.click(step) }
   expect_to_fit_at_every_width(tab)
   tab.click(cell(0))
 

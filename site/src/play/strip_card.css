@@ -45,6 +45,10 @@ footer small { color: var(--muted-foreground); line-height: 1.3 }
   .factor svg { width: 2.3rem }
 }
 
+@media (max-width: 22rem) {
+  .factor { flex-direction: column }
+}
+
 @media (forced-colors: active) {
   .flat polygon { fill-opacity: 1 }
   .factor polygon:not(.crossed) { fill: var(--gauze); fill-opacity: 0.2 }
