@@ -371,6 +371,30 @@ test "the keyboard changes a pin, and each change is one step of Undo" {
   expect_untouched(tab)
 }
 
+test "Ctrl+Z and Ctrl+Shift+Z undo and redo, except while How to play is open" {
+  set_time_limit(120s)
+  tab = open_pins()
+  pins = ten.replace(" ", "-")
+  for step in [pin("A3"), cell(8)] { tab.click(step) }
+  expect_offer(tab, "lace-32e013f-{pins}", "Fiendish")
+  tab.press("ctrl+z")
+  expect_offer(tab, "{plain}-{pins}", "Fiendish")
+  tab.press("ctrl+z")
+  expect_untouched(tab)
+  tab.press("ctrl+shift+z")
+  expect_offer(tab, "{plain}-{pins}", "Fiendish")
+
+  tab.click("How to play")
+  for key in ["ctrl+z", "ctrl+shift+z"] {
+    tab.press(key)
+    expect tab.count(css(".pin.on")) == 10 and tab.count(css("#cell-8.kept")) == 1
+  }
+
+  tab.click("Close")
+  tab.press("ctrl+z")
+  expect_untouched(tab)
+}
+
 test "the designer's pins stay on their strips through a cut, a reload and Shuffle" {
   set_time_limit(120s)
   tab = open_pins()
