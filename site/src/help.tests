@@ -15,3 +15,13 @@ test "the help shows a lace after each cut, and keeps the puzzle's keys out" wit
   tab.press("escape")
   expect tab.count(role(:dialog)) == 0 and tab.count(css(".hint")) == 0
 }
+
+test "the help says which keys are only for puzzles" with test_tabs {
+  tab = open_tab("/?show=studio")
+  for step in ["How to play", "Keyboard"] { tab.click(step) }
+  expect tab.texts(css("details h3, details dt")) == [
+    "In a puzzle or the studio", "Undo", "Redo",
+    "Only in a puzzle", "Hint, or more of one", "Next strip", "Previous strip",
+  ]
+  expect tab.has_text(css("details p"), "In a puzzle, Backspace clears")
+}

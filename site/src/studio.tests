@@ -125,6 +125,7 @@ fn design_in(tab: BrowserTab) -> Text { [0, 9, 18].map(at => stencil(tab, first:
 test "Undo and Redo reach each design that a tab has shown since another tab changed it" {
   set_time_limit(120s)
   var rng = random.new(each(1, 2))
+  uses_keys = each(false, true)
   tabs = [open_tab("/?show=studio"), open_tab("/?show=studio")]
 
   // The designs that the last tab to make a change has shown, and where it is among them.
@@ -141,13 +142,15 @@ test "Undo and Redo reach each design that a tab has shown since another tab cha
         at = trail.size - 1
         author = side
       }
-      :undo => if side == author and at > 0 {
-        tab.click("Undo")
-        at -= 1
+      :undo => {
+        can_undo = side == author and at > 0
+        if uses_keys { tab.press("ctrl+z") } else if can_undo { tab.click("Undo") }
+        if can_undo { at -= 1 }
       }
-      :redo => if side == author and at < trail.size - 1 {
-        tab.click("Redo")
-        at += 1
+      :redo => {
+        can_redo = side == author and at < trail.size - 1
+        if uses_keys { tab.press("ctrl+shift+z") } else if can_redo { tab.click("Redo") }
+        if can_redo { at += 1 }
       }
       :look_away => {
         tab.click("Pattern book")
