@@ -40,12 +40,15 @@ view Page() {
   if @screen == :play and @challenge is some(challenge) {
     <Play key={challenge.name} challenge={challenge}><Masthead/></Play>
   } else {
-    <Masthead/>
-    match @screen {
-      :play => <NoSuchPuzzle/>
-      :book => <PatternBook/>
-      :studio => <Studio/>
-    }
+    // The studio's shortcuts are heard here, so that they work from the masthead too.
+    <div class="sitting" on.keydown={if @screen == :studio { studio.press(event) }}>
+      <Masthead/>
+      match @screen {
+        :play => <NoSuchPuzzle/>
+        :book => <PatternBook/>
+        :studio => <Studio/>
+      }
+    </div>
   }
   <Dye/>
   <toasts.ToastList/>

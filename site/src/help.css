@@ -2,6 +2,7 @@
 
 header { display: flex; align-items: center; justify-content: space-between }
 h2 { font-size: 1.6rem }
+h3 { margin-top: 1rem; font-size: 1.1rem }
 
 .cuts { display: grid; grid-template-columns: repeat(3, 1fr); gap: 3% }
 

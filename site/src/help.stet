@@ -1,9 +1,9 @@
 // How to play, with one lace shown after each of its three cuts.
 import widgets/dialog
 import widgets/shortcuts
+import ./commands { puzzle_commands, undo_commands }
 import ./drawing/keepsake { Keepsake }
 import ./drawing/shapes { cell_shape }
-import ./play/play
 import ./rules/grid { positions }
 import ./rules/stencils { Scale, Stencils, cell_at, cells, scale_of, stencils_from }
 
@@ -57,14 +57,17 @@ pub view Help(on.close) {
     <details>
       <summary>"Keyboard"</summary>
       <p>
-        "In a stencil, the arrows move, " <kbd>"K"</kbd> " keeps, " <kbd>"X"</kbd> " cuts and "
-        <kbd>"Backspace"</kbd> " clears."
+        "In a stencil, the arrows move, " <kbd>"K"</kbd> " keeps and " <kbd>"X"</kbd> " cuts. "
+        "In a puzzle, " <kbd>"Backspace"</kbd> " clears."
       </p>
       <p>
         "Among the studio’s pins, " <kbd>"Tab"</kbd> " goes from side to side, the arrows move "
         "along a side, and " <kbd>"Space"</kbd> " puts a pin on or takes it off."
       </p>
-      <shortcuts.Sheet commands={play.commands}/>
+      <h3>"In a puzzle or the studio"</h3>
+      <shortcuts.Sheet commands={undo_commands}/>
+      <h3>"Only in a puzzle"</h3>
+      <shortcuts.Sheet commands={puzzle_commands}/>
     </details>
   </dialog.Dialog>
 }

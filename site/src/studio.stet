@@ -4,7 +4,9 @@ import random
 import storage
 import worker
 import extra/undo
+import widgets/shortcuts
 import widgets/toasts
+import ./commands { undo_commands }
 import ./drawing/lace { Lace }
 import ./drawing/pinning { pinning_for }
 import ./drawing/pins { PinSwitches }
@@ -27,6 +29,7 @@ const first_design =
 
 var history = undo.History<Design>.new()
 var shows_pins = false
+var listener = shortcuts.Listener()
 
 // Undo mustn't erase another tab's work.
 live saved = storage.slot("design", first_design, on.outside_change: @history.clear())
@@ -48,6 +51,12 @@ fn step_back() {
 fn step_forward() {
   var changed = copy @saved.value
   if @history.redo(edit changed) { @saved.set(changed) }
+}
+
+pub fn press(key: KeyEvent) {
+  command = @listener.press(key, undo_commands)
+  if command == :undo { step_back() }
+  if command == :redo { step_forward() }
 }
 
 fn cut_or_keep(move: Move) {

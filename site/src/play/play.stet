@@ -2,6 +2,7 @@
 import icons { Icon }
 import worker
 import widgets/shortcuts
+import ../commands { puzzle_commands, undo_commands }
 import ../drawing/lace { Lace, Spotlight }
 import ../drawing/pinning { pinning_for }
 import ../drawing/pins { Pins }
@@ -20,23 +21,13 @@ import ./session { sitting }
 import ./solved_card { SolvedCard }
 import ./strip_card { StripCard }
 
-pub type Command = hint | undo | redo | next_strip | previous_strip
-
-pub live commands = [
-  shortcuts.Command { id: Command.hint, label: "Hint, or more of one", keys: "h" },
-  shortcuts.Command { id: Command.undo, label: "Undo", keys: "mod+z" },
-  shortcuts.Command { id: Command.redo, label: "Redo", keys: "mod+shift+z" },
-  shortcuts.Command { id: Command.next_strip, label: "Next strip", keys: "n" },
-  shortcuts.Command { id: Command.previous_strip, label: "Previous strip", keys: "p" },
-]
-
 // The children are drawn above the puzzle, and the shortcuts work from there too.
 pub view Play(challenge: Challenge, children: view()) {
   live game = sitting(challenge)
   var listener = shortcuts.Listener()
 
   fn press(key: KeyEvent) {
-    command = @listener.press(key, @commands) else return
+    command = @listener.press(key, undo_commands + puzzle_commands) else return
     match command {
       // A key that's held down would give the whole puzzle away.
       :hint => if not key.repeat { @game.ask_for_hint() }
