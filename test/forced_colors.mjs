@@ -106,7 +106,7 @@ await withTab(async (tab) => {
   );
 
   for (theme of ["light", "dark"]) {
-    await tab.send("Storage.clearDataForOrigin", { origin: process.env.URL, storageTypes: "all" });
+    await tab.send("Storage.clearDataForOrigin", { origin: tab.origin, storageTypes: "all" });
     await tab.send("Emulation.setEmulatedMedia", {
       features: [
         { name: "forced-colors", value: "active" },

@@ -9,7 +9,7 @@ import path from "node:path";
 const types = { ".html": "text/html", ".js": "text/javascript", ".svg": "image/svg+xml" };
 
 function serve(request, response) {
-  const { pathname } = new URL(request.url, process.env.URL);
+  const { pathname } = new URL(request.url, "http://127.0.0.1");
   const file = path.join(process.env.SITE, pathname === "/" ? "index.html" : pathname);
   if (!fs.existsSync(file)) return response.writeHead(404).end();
   response.setHeader("content-type", types[path.extname(file)] ?? "text/plain");
@@ -18,7 +18,9 @@ function serve(request, response) {
 
 // Calls `use` with a tab, and then stops the browser and the server.
 export async function withTab(use) {
-  const server = http.createServer(serve).listen(process.env.PORT, "127.0.0.1");
+  const server = http.createServer(serve).listen(0, "127.0.0.1");
+  await once(server, "listening");
+  const origin = `http://127.0.0.1:${server.address().port}`;
   const profile = fs.mkdtempSync(path.join(os.tmpdir(), "triangles-"));
   const chromium = spawn(
     process.env.CHROME_PATH ?? process.env.CHROME ?? "chromium",
@@ -62,7 +64,7 @@ export async function withTab(use) {
   }
 
   async function visit(address) {
-    await send("Page.navigate", { url: new URL(address, process.env.URL).href });
+    await send("Page.navigate", { url: new URL(address, origin).href });
     await waitFor("main");
   }
 
@@ -77,7 +79,7 @@ export async function withTab(use) {
   try {
     const { targetId } = await send("Target.createTarget", { url: "about:blank" });
     ({ sessionId } = await send("Target.attachToTarget", { targetId, flatten: true }));
-    await use({ send, run, waitFor, visit, click });
+    await use({ origin, send, run, waitFor, visit, click });
   } finally {
     chromium.kill();
     await ended;
