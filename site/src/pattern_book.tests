@@ -92,6 +92,16 @@ test "a puzzle that plain steps solve is Fiendish, beside its title and in the l
   expect last_section(tab) == ["{name} Fiendish begun"]
 }
 
+test "two links to one lace look alike in the last section, and each leads to its own pins" {
+  ten_pins = "lace-4eaa43f-A6-A14-A22-B12-B15-B27-C2-C5-C7-C10"
+  tab = open_tab("/?play={six_pins}")
+  tab.click(cell(0))
+  tab.visit("/?play={ten_pins}")
+  for step in [cell(0), "Pattern book"] { tab.click(step) }
+  expect last_section(tab) == ["{ten_pins} Fiendish begun", "{six_pins} Fiendish begun"]
+  expect tab.count(css("[aria-label='lace-4eaa43f, Fiendish, begun']")) == 2
+}
+
 const one_mark = `{"marks":["kept"` + `,"open"`.repeat(26) + "]}"
 
 fn found_record(picture: Str) -> Text { `{"found":` + json.encode(stencils_from(picture)) + "}" }

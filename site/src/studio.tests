@@ -23,6 +23,25 @@ test "a stencil's last cell can't be cut" {
   expect tab.is_visible("A stencil has to keep at least one cell.")
 }
 
+test "K and X keep and cut a cell, and a key that changes nothing isn't a step of Undo" {
+  tab = open_tab("/?show=studio")
+  tab.focus(cell(0))
+  for (key, picture, can_undo) in [
+    ("backspace", "#########", false),
+    ("x", ".########", true),
+    ("x", ".########", true),
+    ("backspace", ".########", true),
+    ("k", "#########", true),
+    ("h", "#########", true),
+    ("ctrl+z", ".########", true),
+    ("ctrl+z", "#########", false),
+  ] {
+    tab.press(key)
+    expect design_in(tab) == "{picture} .###.###. ##.##.#.#" and tab.is_enabled("Undo") == can_undo
+    expect tab.count(css(".hint")) == 0
+  }
+}
+
 test "a friend who opens the link gets a puzzle whose answer is the design" {
   tab = open_tab("/?show=studio")
   tab.click(cell(4))

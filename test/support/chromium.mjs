@@ -8,17 +8,19 @@ import path from "node:path";
 
 const types = { ".html": "text/html", ".js": "text/javascript", ".svg": "image/svg+xml" };
 
-function serve(request, response) {
+function serve(request, response, isRefused) {
   const { pathname } = new URL(request.url, "http://127.0.0.1");
   const file = path.join(process.env.SITE, pathname === "/" ? "index.html" : pathname);
-  if (!fs.existsSync(file)) return response.writeHead(404).end();
+  if (!fs.existsSync(file) || isRefused(request)) return response.writeHead(404).end();
   response.setHeader("content-type", types[path.extname(file)] ?? "text/plain");
   response.end(fs.readFileSync(file));
 }
 
-// Calls `use` with a tab, and then stops the browser and the server.
-export async function withTab(use) {
-  const server = http.createServer(serve).listen(0, "127.0.0.1");
+// Calls `use` with a tab, and then stops the browser and the server. The server answers "not found"
+// to each request that `isRefused` picks.
+export async function withTab(use, isRefused = () => false) {
+  const server = http.createServer((request, response) => serve(request, response, isRefused));
+  server.listen(0, "127.0.0.1");
   await once(server, "listening");
   const origin = `http://127.0.0.1:${server.address().port}`;
   const profile = fs.mkdtempSync(path.join(os.tmpdir(), "triangles-"));
@@ -76,14 +78,26 @@ export async function withTab(use) {
     }, selector);
   }
 
+  async function text(selector) {
+    await waitFor(selector);
+    return run((it) => document.querySelector(it).textContent, selector);
+  }
+
+  async function attribute(selector, name) {
+    await waitFor(selector);
+    return run((it, key) => document.querySelector(it).getAttribute(key), selector, name);
+  }
+
   try {
     const { targetId } = await send("Target.createTarget", { url: "about:blank" });
     ({ sessionId } = await send("Target.attachToTarget", { targetId, flatten: true }));
-    await use({ origin, send, run, waitFor, visit, click });
+    await use({ origin, send, run, waitFor, visit, click, text, attribute });
   } finally {
     chromium.kill();
     await ended;
     server.close();
-    fs.rmSync(profile, { recursive: true, force: true, maxRetries: 10 });
+
+    // Chromium's helpers may still be writing there. Unlike rmSync, each retry of rm looks again.
+    await fs.promises.rm(profile, { recursive: true, force: true, maxRetries: 10 });
   }
 }

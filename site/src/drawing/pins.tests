@@ -25,6 +25,12 @@ fn lace_width(tab: BrowserTab) -> F64 {
   width
 }
 
+// From the head to the lace.
+fn points_of_shaft(tab: BrowserTab, strip: Str) -> List<Text> {
+  points = tab.attribute(css("[data-shaft={strip}]"), "points") else panic("it's pinned")
+  points.words().list().map(point => Text(point))
+}
+
 test "at 390 pixels wide, the lace is 200 or more, and up to 16 pins are 24 across and apart" {
   set_time_limit(120s)
   (name, count) = each(
@@ -63,13 +69,12 @@ test "a tap on each crowded pin chooses its own strip" {
 
 test "neighboring pins bend apart on a phone, and still end at their own strips" {
   tab = open_tab("/?play=warmup-1")
-  shafts = ["A1", "A2", "C19"].map(name => css("[data-shaft={name}]"))
-  straight = shafts.map(shaft => tab.attribute(shaft, "points") else "")
+  pinned = ["A1", "A2", "C19"]
+  straight = pinned.map(strip => points_of_shaft(tab, strip))
   tab.resize(390, 800)
-  for at, shaft in shafts {
-    drawn = tab.attribute(shaft, "points") else ""
-    expect drawn.words().list().size == [4, 4, 2][at]
-    expect drawn.cut_last(' ').1 == straight[at].cut_last(' ').1
+  for at, strip in pinned {
+    drawn = points_of_shaft(tab, strip)
+    expect drawn.size == [4, 4, 2][at] and drawn.last() == straight[at].last()
   }
 }
 
@@ -80,6 +85,23 @@ test "pins that aren't crowded leave the lace its usual width" {
   tab.resize(390, 1200)
   expect lace_width(tab).round() == 304.0
   for head in tab.bounding_boxes(css(".pin circle")) { expect head.width >= 24.0 }
+}
+
+test "on a phone, 16 crowded pins are large and bend, and 17 are small and straight" {
+  set_time_limit(120s)
+  (name, across, width, bent) =
+    each((crowded[1], 25.0, 242.0, 14), ("{crowded[1]}-B1", 19.0, 301.0, 0))
+  tab = open_tab("/?play={name}")
+
+  // The page fits in this height, so it has no scroll bar.
+  tab.resize(390, 1200)
+  expect lace_width(tab).round() == width
+  pinned = name.split('-').list()[2..]
+  expect tab.bounding_boxes(css(".pin circle")).map(head => head.width.round())
+    == List.filled(pinned.size, across)
+
+  straight = pinned.filter(strip => points_of_shaft(tab, strip).size == 2)
+  expect pinned.size - straight.size == bent and straight.has("A27") and straight.has("C27")
 }
 
 // Whether a round head reaches into a box.

@@ -81,3 +81,26 @@ test "a plain step on a long strip comes in the usual stages" {
   tab.click("Mark it")
   expect stencil(tab) == "?#???????"
 }
+
+test "a hint says so when a strip would have either too few or too many" {
+  tab = open_tab("/?play=tricky-1")
+  for step in [cell(0), "Hint", "Show me"] { tab.click(step) }
+  expect tab.texts(css(".hint p")) == [
+    "If the small stencil’s left edge cell were cut, A8 would have either at most 8 or at least 10. "
+      + "It has 9, so that cell is kept.",
+  ]
+}
+
+test "if too few could only be 0, the hint says just that" {
+  set_time_limit(120s)
+  tab = open_tab("/?play=gentle-6")
+  for _ in 0..16 {
+    for stage in ["Hint", "Show me", "Mark it"] { tab.click(stage) }
+  }
+
+  for stage in ["Hint", "Show me"] { tab.click(stage) }
+  expect tab.texts(css(".hint p")) == [
+    "If the middle stencil’s bottom edge cell were kept, C15 would have either 0 or at least 5. "
+      + "It has 4, so that cell is cut.",
+  ]
+}

@@ -14,6 +14,16 @@ test "the first puzzle shows its counts, and gives two stencils" {
   expect tab.count(css(".tile.nearly")) == 9 * 6 * 8
 }
 
+test "the other warm-ups leave the middle stencil to find, and then the small one" {
+  (name, picture, scale) = each(
+    ("warmup-2", "##.##.#.# ????????? .###.###.", "middle"),
+    ("warmup-3", "######### ##.##.#.# ?????????", "small"),
+  )
+  tab = open_tab("/?play={name}")
+  expect [0, 9, 18].map(first => stencil(tab, first: first)).join(" ") == picture
+  expect tab.is_visible("To warm up, two are given. Find the {scale} one.")
+}
+
 test "a click keeps a cell, another cuts it and a third clears it, and the lace follows" {
   tab = open_tab("/")
   tab.click(cell(0))
