@@ -3,25 +3,26 @@ import icons { Icon }
 import router
 import worker
 import ./progress
-import ./rules/deal { Order, is_fresh, try_to_deal }
+import ./rules/deal { is_fresh, try_to_deal }
+import ./rules/level { FairLevel }
 
 // Each button reads like "Deal a new Tricky puzzle", where the article is "a new". A deal belongs
 // to this view, so it's dropped when the view goes.
-pub view Dealer(orders: [Order], article: Str, is_primary: Bool = false) {
-  var wanted: Order? = none
+pub view Dealer(levels: [FairLevel], article: Str, is_primary: Bool = false) {
+  var wanted: FairLevel? = none
 
   task deal_until_fresh {
     run while @wanted is not none
     restart on @wanted
 
-    order = @wanted else return
+    level = @wanted else return
     loop {
       seed = Random.bytes(8).load_le64(0)
 
       // If no worker can be loaded, the page makes each try itself, and responds between them.
-      tried = await worker.run(() => try_to_deal(order, seed)) else {
+      tried = await worker.run(() => try_to_deal(level, seed)) else {
         await sleep(1ms)
-        try_to_deal(order, seed)
+        try_to_deal(level, seed)
       }
 
       // Progress is read afresh, since another tab may have saved some meanwhile.
@@ -43,15 +44,15 @@ pub view Dealer(orders: [Order], article: Str, is_primary: Bool = false) {
 
   <div class="dealer">
     <div class="row">
-      for order in orders {
-        <button class.primary={is_primary} on.click={@wanted = order}>
-          <Icon name={icons.dices}/>"Deal {article} {order.level.label} puzzle"
+      for level in levels {
+        <button class.primary={is_primary} on.click={@wanted = level}>
+          <Icon name={icons.dices}/>"Deal {article} {level.label} puzzle"
         </button>
       }
     </div>
     <div class="row waiting" class.idle={@wanted is none} tabindex="-1">
       <p role="status">
-        if @wanted is some(order) { "Dealing a {order.level.label} puzzle…" }
+        if @wanted is some(level) { "Dealing a {level.label} puzzle…" }
       </p>
       if @wanted is not none {
         <button class="small" on.click={@wanted = none}>"Cancel"</button>

@@ -1,6 +1,6 @@
 // A puzzle's level, in a word.
-import ./rules/difficulty { Difficulty }
+import ./rules/level { Level }
 
-pub view LevelBadge(level: Difficulty) {
+pub view LevelBadge(level: Level) {
   <span class="badge level {level.name}">{level.label}</span>
 }

@@ -5,10 +5,9 @@ import ./dealer { Dealer }
 import ./drawing/keepsake { Keepsake }
 import ./level_badge { LevelBadge }
 import ./progress
-import ./rules/book { Entry, Level, entries }
+import ./rules/book { Entry, chapters, entries }
 import ./rules/challenge { Challenge }
-import ./rules/deal { Order }
-import ./rules/difficulty { Difficulty, difficulty_of }
+import ./rules/level { Level, fair_levels, level_of }
 
 // A save may have been written by hand, so its lace only counts if it's the puzzle's own.
 fn is_found(entry: Entry) -> Bool {
@@ -23,12 +22,12 @@ pub view PatternBook() {
       <h2>"Pattern book"</h2>
       <p>"{@found} of {entries.size} laces found"</p>
     </hgroup>
-    <Dealer orders={Order.all} article="a new"/>
-    for level in Level.all {
+    <Dealer levels={fair_levels} article="a new"/>
+    for chapter in chapters key chapter {
       <section>
-        <hgroup><h3>{level.label}</h3><p>{level.blurb}</p></hgroup>
+        <hgroup><h3>{chapter.label()}</h3><p>{chapter.blurb()}</p></hgroup>
         <ul>
-          for entry in entries.filter(it => it.level == level) key entry.name() {
+          for entry in chapter.entries() key entry.name() {
             <li><Swatch entry={entry}/></li>
           }
         </ul>
@@ -64,10 +63,10 @@ view Uncut(sign: Str) {
 }
 
 // It's none if the name opens no puzzle.
-fn level_of(name: Str) -> Difficulty? { difficulty_of((try Challenge.named(name)).puzzle) }
+fn level_of_name(name: Str) -> Level? { level_of((try Challenge.named(name)).puzzle) }
 
 // The names that have been judged since the page was loaded.
-var levels = Map<Text, Difficulty?>()
+var levels = Map<Text, Level?>()
 
 view Beyond() {
   live listings = listings_of(progress.records, progress.recent)
@@ -80,9 +79,9 @@ view Beyond() {
 
     while @waiting is some(listing) {
       name = copy listing.name
-      level = await worker.run(() => level_of(name)) else {
+      level = await worker.run(() => level_of_name(name)) else {
         await sleep(1ms)
-        level_of(name)
+        level_of_name(name)
       }
 
       @levels[name] = level
@@ -110,7 +109,7 @@ view Beyond() {
   </section>
 }
 
-view LooseSwatch(listing: Listing, level: Difficulty) {
+view LooseSwatch(listing: Listing, level: Level) {
   live state = if listing.lace is none { "begun" } else { "found" }
 
   // The start of its link tells one begun puzzle from another.

@@ -224,7 +224,7 @@ test "a puzzle is begun just when its lace isn't found and it has a mark of the 
     var labels = List<Text>()
     for entry in entries {
       // The first warm-up leaves the first stencil to find, and so on.
-      is_given = List.filled_by(27, at => entry.level == :warmup and at / 9 != entry.number - 1)
+      is_given = List.filled_by(27, at => entry.chapter == :warmups and at / 9 != entry.number - 1)
       var marks = blank
       for at in 0..27 {
         if at == marked or is_given[at] { marks[at] = Mark.all[rng.below(3)] }

@@ -1,7 +1,7 @@
 import json
 import test_tabs { BrowserTab, css, open_tab, role, wait }
 import ./rules/challenge { Challenge }
-import ./rules/difficulty { difficulty_of }
+import ./rules/level { level_of }
 import ./rules/lace_code
 import ./rules/link { Link }
 import ./steps { cell, enter, pin, six_pins, stencil }
@@ -587,7 +587,7 @@ test "cuts and pins are undone in order, and two tabs only ever offer what they 
     // In a test, a worker takes 10 ms.
     pause = [0ms, 6ms, 1s][rng.below(3)]
     wait(pause)
-    level = Challenge.named(model.link()).map(opened => difficulty_of(opened.puzzle))
+    level = Challenge.named(model.link()).map(opened => level_of(opened.puzzle))
     link: Text? = if level is none { none } else { "?play={model.link()}" }
     for number, shown in tabs {
       expect stencil(shown) == if model.stencils[8] { "#.#.##.##" } else { "#.#.##.#." }

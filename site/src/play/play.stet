@@ -10,7 +10,7 @@ import ../drawing/stencil_editor { StencilEditor }
 import ../level_badge { LevelBadge }
 import ../rules/challenge { Challenge }
 import ../rules/counting { Part }
-import ../rules/difficulty { Difficulty, difficulty_of }
+import ../rules/level { Level, level_of }
 import ../rules/stencils { Cell }
 import ../screen_width
 import ../sharing { link_to }
@@ -47,7 +47,7 @@ pub view Play(challenge: Challenge, children: view()) {
 view Bench(challenge: Challenge, game: sitting) {
   var pointed: Cell? = none
   var pointed_part: Part? = none
-  var level: Difficulty? = none
+  var level: Level? = none
 
   live pinning =
     pinning_for(challenge.puzzle.clues.map(clue => clue.strip()), screen_width.is_narrow)
@@ -58,7 +58,7 @@ view Bench(challenge: Challenge, game: sitting) {
     run while challenge.next is none
 
     puzzle = challenge.puzzle
-    @level = await worker.run(() => difficulty_of(puzzle)) else difficulty_of(puzzle)
+    @level = await worker.run(() => level_of(puzzle)) else level_of(puzzle)
   }
 
   task forget_part {
@@ -115,7 +115,7 @@ view Bench(challenge: Challenge, game: sitting) {
   </main>
 }
 
-view Toolbar(challenge: Challenge, level: Difficulty?, game: sitting) {
+view Toolbar(challenge: Challenge, level: Level?, game: sitting) {
   <div class="toolbar">
     if challenge.is_in_book {
       <h2>{challenge.title}</h2>

@@ -3,11 +3,11 @@ import icons { Icon }
 import ../dealer { Dealer }
 import ../rules/challenge { Challenge }
 import ../rules/deal { another_after }
-import ../rules/difficulty { Difficulty }
+import ../rules/level { Level }
 import ../rules/stencils { piece_product }
 
 // With a level, it offers another puzzle like this one.
-pub view SolvedCard(challenge: Challenge, level: Difficulty?, hints: Int) {
+pub view SolvedCard(challenge: Challenge, level: Level?, hints: Int) {
   live help = if hints == 0 { "without a hint" } else { "with {hints.with_noun("hint", "hints")}" }
 
   task come_into_view {
@@ -21,7 +21,7 @@ pub view SolvedCard(challenge: Challenge, level: Difficulty?, hints: Int) {
       "The lace has {piece_product(challenge.puzzle.solution)}, and no other stencils fit these counts. " "You found it {@help}."
     </p>
     if level is some(known) {
-      <Dealer orders={[another_after(known)]} article="another" is_primary/>
+      <Dealer levels={[another_after(known)]} article="another" is_primary/>
     }
     <div class="row">
       if challenge.next is some(next) {

@@ -1,29 +1,52 @@
 // The pattern book: a fixed run of puzzles, from easy to hard, that's the same for everyone.
-import ./deduction { Effort }
+import ./efforts { book_recipe }
 import ./generator { generate, puzzle_for }
 import ./grid { strips }
+import ./level { FairLevel, fair_levels }
 import ./marks { Marks }
 import ./puzzle { Puzzle }
 import ./stencils { Scale, Stencils, cells, scale_of, stencils_from }
 
-pub table Level | label: Str | size: Int | blurb: Str {
-  warmup        | "Warm-up"  | 3         | "Two stencils are given. Find the third."
-  gentle        | "Gentle"   | 12        | "There’s always a strip that hangs on just a few cells."
-  tricky        | "Tricky"   | 12        | "Fewer footholds. Ask which numbers can multiply to a count."
-  fiendish      | "Fiendish" | 12        | "Somewhere you’ll have to weigh two strips together."
+// The book opens with warm-ups, and then has a chapter for each level that takes no guessing.
+pub type Chapter = warmups | graded(FairLevel)
+
+pub const chapters: List<Chapter> =
+  [Chapter.warmups] + fair_levels.map(level => Chapter.graded(level))
+
+// It begins the names of the chapter's entries, so it can't be changed.
+fn Chapter.prefix(self) -> Text {
+  if self is :graded(level) { level.name } else { "warmup" }
 }
 
-pub data Entry { level: Level, number: Int }
+pub fn Chapter.label(self) -> Text {
+  if self is :graded(level) { level.label } else { "Warm-up" }
+}
 
-pub const entries: List<Entry> =
-  Level.all.flat_map(level => List.filled_by(level.size, at => Entry { level, number: at + 1 }))
+pub fn Chapter.blurb(self) -> Text {
+  match self {
+    :warmups => "Two stencils are given. Find the third."
+    :graded(:gentle) => "There’s always a strip that hangs on just a few cells."
+    :graded(:tricky) => "Fewer footholds. Ask which numbers can multiply to a count."
+    :graded(:fiendish) => "Somewhere you’ll have to weigh two strips together."
+    :graded(:trial_and_error) => panic("it isn't a FairLevel")
+  }
+}
+
+pub fn Chapter.entries(self) -> List<Entry> {
+  size = if self == :warmups { warmup_laces.size } else { 12 }
+  List.filled_by(size, at => Entry { chapter: self, number: at + 1 })
+}
+
+pub data Entry { chapter: Chapter, number: Int }
+
+pub const entries: List<Entry> = chapters.flat_map(chapter => chapter.entries())
 
 pub fn Entry.named(name: Str) -> Entry? { entries.first_where(entry => entry.name() == name) }
 
 // This is how an entry is known in links and in saved progress.
-pub fn Entry.name(self) -> Text { "{@level.name}-{@number}" }
+pub fn Entry.name(self) -> Text { "{@chapter.prefix()}-{@number}" }
 
-pub fn Entry.title(self) -> Text { "{@level.label} {@number}" }
+pub fn Entry.title(self) -> Text { "{@chapter.label()} {@number}" }
 
 pub fn Entry.next(self) -> Entry? {
   at = try entries.find(self)
@@ -54,27 +77,22 @@ pub fn Entry.generated_line(self) -> Text {
 }
 
 fn Entry.generated(self) -> Puzzle {
-  seed = 1000 * Int(@level) + @number
-  match @level {
-    :warmup => puzzle_for(warmups[@number - 1]) else panic("no warm-up has a twin")
-    :gentle => generate(seed, generator.gentle)
-    :tricky => generate(seed, generator.tricky, beyond: generator.gentle)
-    :fiendish => generate(seed, generator.fiendish, beyond: any_one_strip)
+  match @chapter {
+    :warmups => puzzle_for(warmup_laces[@number - 1]) else panic("no warm-up has a twin")
+    :graded(level) => generate(1000 * (Int(level) + 1) + @number, book_recipe(level))
   }
 }
 
 // These are the first laces that a player sees, so they were chosen for their looks.
-const warmups = [
+const warmup_laces = [
   stencils_from("#####.#.# ##.##.#.# ######.##"),
   stencils_from("##.##.#.# ######.## .###.###."),
   stencils_from("######### ##.##.#.# #.#.#####"),
 ]
 
-const any_one_strip = Effort { open_cells: 27 }
-
 // A warm-up leaves only one stencil to find, and each leaves a different one.
 pub fn Entry.given(self) -> List<Scale> {
-  Scale.all.filter(scale => @level == :warmup and Int(scale) != @number - 1)
+  Scale.all.filter(scale => @chapter == :warmups and Int(scale) != @number - 1)
 }
 
 // Saved marks include the given stencils, which aren't the player's own.

@@ -1,14 +1,16 @@
 import ./deduction { clues_needed }
+import ./efforts { frozen_fiendish, frozen_gentle, frozen_tricky }
 import ./grid { tiles }
 import ./samples { counts_of }
 import ./stencils { remains }
 
-test "entries are found by name, and follow on from level to level" {
+test "entries are found by name, and follow on from chapter to chapter" {
   expect entries.size == 39
-  expect Entry.named("tricky-12") == Entry { level: :tricky, number: 12 }
+  expect Entry.named("tricky-12") == Entry { chapter: :graded(:tricky), number: 12 }
   expect Entry.named("tricky-13") is none
-  expect Entry { level: :warmup, number: 3 }.next() == Entry { level: :gentle, number: 1 }
-  expect Entry { level: :fiendish, number: 12 }.next() is none
+  expect Entry { chapter: :warmups, number: 3 }.next()
+    == Entry { chapter: :graded(:gentle), number: 1 }
+  expect Entry { chapter: :graded(:fiendish), number: 12 }.next() is none
 }
 
 test "only the warm-ups give stencils away" {
@@ -25,10 +27,11 @@ test "each puzzle has true counts, and is as hard as its level says" {
     expect clue.count == pieces.count(tile => clue.strip().holds(tile))
   }
 
-  solved_by = [generator.gentle, generator.tricky, generator.fiendish].map(
+  solved_by = [frozen_gentle, frozen_tricky, frozen_fiendish].map(
     effort => clues_needed(puzzle.solution, puzzle.clues, effort) is not none
   )
-  expect solved_by == [entry.level is :warmup | :gentle, entry.level != :fiendish, true]
+  expect solved_by
+    == [entry.chapter is :warmups | :graded(:gentle), entry.chapter != :graded(:fiendish), true]
 }
 
 // Each puzzle's counts as players have seen them, which fix its stencils too. Saved marks belong to

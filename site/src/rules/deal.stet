@@ -2,22 +2,15 @@
 import random
 import ./book { entries }
 import ./challenge { Challenge }
-import ./deduction { Effort }
-import ./difficulty { Difficulty, difficulty_of }
+import ./efforts { deal_recipe }
+import ./level { FairLevel, Level, level_of }
 import ./generator { attempt }
 import ./grid { positions }
 import ./link { Link }
 import ./stencils { Scale, Stencils, cell_at }
 
-// The levels that can be asked for.
-pub table Order | level: Difficulty | effort: Effort     | beyond: Effort? {
-  gentle        | :gentle           | generator.gentle   | none
-  tricky        | :tricky           | generator.tricky   | generator.gentle
-  fiendish      | :fiendish         | generator.fiendish | Effort { open_cells: 9 }
-}
-
 // What's offered after a puzzle of this level.
-pub table another_after(level: Difficulty) -> Order {
+pub table another_after(level: Level) -> FairLevel {
   :gentle                       => :gentle
   :tricky                       => :tricky
   :fiendish or :trial_and_error => :fiendish
@@ -28,10 +21,10 @@ fn cut_from(stencils: Stencils, scale: Scale) -> Int {
 }
 
 // One try, which takes a moment and often comes to nothing.
-pub fn try_to_deal(order: Order, seed: u64) -> Link? {
+pub fn try_to_deal(level: FairLevel, seed: u64) -> Link? {
   claim if result is some(link) {
     Challenge.named(link.text()) is some(dealt)
-      and difficulty_of(dealt.puzzle) == order.level
+      and level_of(dealt.puzzle) == level
       and dealt.puzzle.solution == link.stencils
       and dealt.puzzle.clues.size <= 16
       and dealt.given.is_empty()
@@ -39,14 +32,14 @@ pub fn try_to_deal(order: Order, seed: u64) -> Link? {
   }
 
   var rng = random.new(seed)
-  proposed = try attempt(edit rng, order.effort, order.beyond)
+  proposed = try attempt(edit rng, deal_recipe(level))
   link = Link { stencils: proposed.solution, pins: proposed.clues.map(clue => clue.strip()) }
   dealt = try Challenge.named(link.text())
   is_right = dealt.puzzle.solution == link.stencils
     and dealt.puzzle.clues.size <= 16
     and dealt.given.is_empty()
     and Scale.all.all(scale => 2 <= cut_from(link.stencils, scale) <= 3)
-    and difficulty_of(dealt.puzzle) == order.level
+    and level_of(dealt.puzzle) == level
   if is_right { link } else { none }
 }
 

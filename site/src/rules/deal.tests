@@ -1,21 +1,22 @@
 import ./hints { takes_trial_and_error }
+import ./level { fair_levels }
 import ./samples { pascal, uneven }
 
 test "twenty deals of a level have that level, differ, and take few tries" {
   set_time_limit(120s)
-  order = Order.all[each(0..3)]
+  level = fair_levels[each(0..3)]
   var saved = List<Text>()
   var seed: u64 = 0
   while saved.size < 20 {
     seed += 1
     expect seed < 1000
-    link = try_to_deal(order, seed) else continue
+    link = try_to_deal(level, seed) else continue
     expect is_fresh(link.stencils, saved)
     saved.push(link.text())
 
     puzzle = (Challenge.named(link.text()) else panic("it opens")).puzzle
     expect puzzle.clues.map(clue => clue.strip()) == link.pins and 1 <= link.pins.size <= 16
-    expect difficulty_of(puzzle).name == order.name and not takes_trial_and_error(puzzle)
+    expect level_of(puzzle) == level and not takes_trial_and_error(puzzle)
     for first in [0, 9, 18] {
       expect puzzle.solution[first..first + 9].count(is_kept => not is_kept) is 2 | 3
     }
@@ -31,4 +32,4 @@ test "a lace isn't fresh if it's in the book, or has progress under any link" {
   }
 }
 
-expect Difficulty.all.map(level => another_after(level)) == [:gentle, :tricky, :fiendish, :fiendish]
+expect Level.all.map(level => another_after(level)) == [:gentle, :tricky, :fiendish, :fiendish]

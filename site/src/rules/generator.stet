@@ -1,15 +1,12 @@
 // Makes puzzles. Nothing here has to be trusted, since `Puzzle.of` checks whatever it proposes.
 import random { Rng }
 import ./deduction { Effort, clues_needed, contrary }
+import ./efforts { Recipe, frozen_fiendish, frozen_gentle }
 import ./grid { Position, Strip, positions, strips }
 import ./marks { agrees, blank, mark_for }
 import ./puzzle { Puzzle, clues_on, count_alike, makes_a_puzzle }
 import ./search { Clue, first_fit, fits }
 import ./stencils { Scale, Stencils, cell_at }
-
-pub const gentle = Effort { open_cells: 5 }
-pub const tricky = Effort { open_cells: 8 }
-pub const fiendish = Effort { open_cells: 9, may_pair: true }
 
 const mirror_images: [Position; 9] = [0, 3, 2, 1, 8, 7, 6, 5, 4]
 
@@ -32,21 +29,20 @@ pub fn random_stencils(edit rng: Rng) -> Stencils {
   stencils
 }
 
-// Makes a puzzle that `effort` solves. With `beyond`, it has no spare clue, and that lesser effort
-// isn't enough for it.
-pub fn generate(seed: Int, effort: Effort, beyond: Effort? = none) -> Puzzle {
+// Makes a puzzle to a recipe. If that names an effort that's too little, no clue is spare.
+pub fn generate(seed: Int, recipe: Recipe) -> Puzzle {
   var rng = random.new(seed)
   loop {
-    if attempt(edit rng, effort, beyond) is some(puzzle) { return puzzle }
+    if attempt(edit rng, recipe) is some(puzzle) { return puzzle }
   }
 }
 
 // One try at that, with one random lace.
-pub fn attempt(edit rng: Rng, effort: Effort, beyond: Effort?) -> Puzzle? {
+pub fn attempt(edit rng: Rng, recipe: Recipe) -> Puzzle? {
   solution = random_stencils(edit rng)
-  var clues = try clues_needed(solution, shuffled_clues(solution, edit rng), effort)
-  if beyond is some(lesser) {
-    clues = without_spares(solution, clues, effort)
+  var clues = try clues_needed(solution, shuffled_clues(solution, edit rng), recipe.enough)
+  if recipe.too_little is some(lesser) {
+    clues = without_spares(solution, clues, recipe.enough)
     if clues_needed(solution, clues, lesser) is not none { return none }
   }
 
@@ -62,7 +58,9 @@ pub fn puzzle_for(solution: Stencils) -> Puzzle? {
 
   var rng = random.new(0)
   all = shuffled_clues(solution, edit rng)
-  var clues = clues_needed(solution, all, gentle) else clues_needed(solution, all, fiendish) else []
+  var clues = clues_needed(solution, all, frozen_gentle)
+    else clues_needed(solution, all, frozen_fiendish)
+    else []
 
   // Take the cells in turn, adding counts until no rival differs there. Another count can't
   // unsettle a cell, so none has to be searched again.

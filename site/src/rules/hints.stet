@@ -2,7 +2,7 @@
 import ./deduction {
   Step, contrary, forces, forces_no_cell, is_one_or_two_of, is_sound, next_step, no_one_clue_helps,
 }
-import ./generator
+import ./efforts { hint_effort }
 import ./grid { position_name }
 import ./marks { Bounds, Marks, agrees, blank, mark_for }
 import ./puzzle { Puzzle }
@@ -67,7 +67,7 @@ pub fn hint_for(puzzle: Puzzle, marks: Marks) -> Hint? {
   first_open = try marks.find(:open)
   bounds = Bounds(marks)
   simplest_first = puzzle.clues.sorted_by(clue => clue.open_cells(bounds).size)
-  step = next_step(solution, marks, simplest_first, generator.fiendish)
+  step = next_step(solution, marks, simplest_first, hint_effort)
     else plain_step(solution, marks, simplest_first)
     else return Hint { cell: first_open, is_kept: solution[first_open], reason: :no_short_argument }
 

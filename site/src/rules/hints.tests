@@ -1,6 +1,7 @@
 import random
 import ./book { entries }
 import ./challenge { Challenge }
+import ./generator
 import ./grid { strips, tiles }
 import ./marks { blank, marks_of }
 import ./samples { pascal }

@@ -1,7 +1,7 @@
 // The puzzle that the studio offers for a design. It's judged as its link will open it.
 import ./challenge { Challenge }
 import ./design { Design }
-import ./difficulty { Difficulty, difficulty_of }
+import ./level { Level, level_of }
 import ./generator { puzzle_for }
 import ./grid { Strip, strips }
 import ./link { Link }
@@ -9,7 +9,7 @@ import ./puzzle { count_alike, makes_a_puzzle }
 import ./stencils { Stencils }
 
 // A plain link names no pins, so `pins` has those that it opens.
-pub data Offer { link: Link, pins: List<Strip>, level: Difficulty }
+pub data Offer { link: Link, pins: List<Strip>, level: Level }
 
 pub fn offer_for(design: Design) -> Offer? {
   // The link opens the lace, the pins and the level that are shown with it.
@@ -17,7 +17,7 @@ pub fn offer_for(design: Design) -> Offer? {
     Challenge.linked(offer.link) is some(opened)
       and opened.puzzle.solution == design.stencils
       and opened.puzzle.clues.map(clue => clue.strip()) == offer.pins
-      and difficulty_of(opened.puzzle) == offer.level
+      and level_of(opened.puzzle) == offer.level
   }
 
   // The designer's own pins are always named, and are never swapped for the page's.
@@ -41,7 +41,7 @@ pub fn offer_for(design: Design) -> Offer? {
 
   link = Link { stencils: design.stencils, pins: design.own_pins() else [] }
   puzzle = (try Challenge.linked(link)).puzzle
-  Offer { link, pins: puzzle.clues.map(clue => clue.strip()), level: difficulty_of(puzzle) }
+  Offer { link, pins: puzzle.clues.map(clue => clue.strip()), level: level_of(puzzle) }
 }
 
 // The pins of a plain link. A lace with a twin has no such link, and so has none.

@@ -26,7 +26,7 @@ test "an offer's text opens its lace, pins and level, whatever order the pins we
       expect (offered is none) == (find_rival(stencils, clues_on(stencils, pins)) is not none)
       offer = offered else continue
       opened = (Challenge.named(offer.link.text()) else panic("it was offered")).puzzle
-      expect opened.solution == stencils and difficulty_of(opened) == offer.level
+      expect opened.solution == stencils and level_of(opened) == offer.level
       expect opened.clues.map(clue => clue.strip()) == offer.pins
       expect offer.pins.size == count and pins.all(pin => offer.pins.has(pin))
       offers += 1

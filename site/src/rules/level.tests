@@ -8,10 +8,10 @@ import ./stencils { stencils_from }
 const fiendish_12 = "#.#.##.## ##.#####. #.######."
 const gentle_1 = "##.####.# #...##### #######.."
 
-fn level_with(picture: Str, pins: Str) -> Difficulty? {
+fn level_with(picture: Str, pins: Str) -> Level? {
   names = pins.words().list()
   pinned = strips.filter(strip => names.has(strip.name()))
-  Puzzle.of(stencils_from(picture), pinned).map(puzzle => difficulty_of(puzzle))
+  Puzzle.of(stencils_from(picture), pinned).map(puzzle => level_of(puzzle))
 }
 
 test level_with {
@@ -28,17 +28,17 @@ test level_with {
 
 test "a puzzle that needs plain steps on long strips is Fiendish, if hints then solve it" {
   (name, level) = each(
-    ("lace-30e435d-A18-A27-B27-C27", Difficulty.fiendish),
+    ("lace-30e435d-A18-A27-B27-C27", Level.fiendish),
     ("lace-7417aa1-A23-B2-B4-B14-C3-C11-C14-C25", :fiendish),
     ("lace-6ce5557-A10-A13-A20-A23-B15-B19-C7-C10-C11-C12-C18-C24", :trial_and_error),
     ("lace-4eaa43f-A3-A14-A22-B12-B15-B27-C2-C5-C7-C10", :trial_and_error),
   )
-  expect Challenge.named(name).map(opened => difficulty_of(opened.puzzle)) == level
+  expect Challenge.named(name).map(opened => level_of(opened.puzzle)) == level
 }
 
 test "the book's puzzles have the levels that it gives them" {
   entry = entries[each(3..39)]
-  expect difficulty_of(entry.puzzle()).label == entry.level.label
+  expect entry.chapter is :graded(level) and level_of(entry.puzzle()) == level
 }
 
 // The cells that are the same in every way of marking a strip's open cells that meets its count.
@@ -72,13 +72,13 @@ fn plainly_solved(puzzle: Puzzle, most_open: Int) -> Bool {
 test "levels agree with a plain model, as a puzzle's pins are taken away" {
   set_time_limit(120s)
   var rng = random.new(1)
-  var seen = Set<Difficulty>()
+  var seen = Set<Level>()
   for _ in 0..25 {
     solution = random_stencils(edit rng)
     var pinned = (puzzle_for(solution) else continue).clues.map(clue => clue.strip())
     rng.shuffle(edit pinned)
     while Puzzle.of(solution, pinned) is some(puzzle) {
-      level = difficulty_of(puzzle)
+      level = level_of(puzzle)
       expect (level == :gentle) == plainly_solved(puzzle, 5)
       expect (level is :gentle | :tricky) == plainly_solved(puzzle, 9)
       expect (level == :trial_and_error) == takes_trial_and_error(puzzle)

@@ -1,17 +1,23 @@
-// How hard a puzzle is, which players know as its level.
+// How hard a puzzle is.
 import ./deduction { Effort, forces, next_step, no_one_clue_helps, settles_nothing, forces_no_cell }
+import ./efforts { gentle_open_cells, tricky_open_cells }
 import ./hints { takes_trial_and_error }
 import ./marks { Bounds, Marks, agrees, blank, mark_for }
 import ./puzzle { Puzzle }
 import ./search { Clue, open_cells_shrink }
 import ./stencils { Cell }
 
-pub table Difficulty | label: Str {
-  gentle             | "Gentle"
-  tricky             | "Tricky"
-  fiendish           | "Fiendish"
-  trial_and_error    | "Trial and error"
+pub table Level   | label: Str {
+  gentle          | "Gentle"
+  tricky          | "Tricky"
+  fiendish        | "Fiendish"
+  trial_and_error | "Trial and error"
 }
+
+// A level that takes no guessing. Only these are dealt, and have chapters in the book.
+pub type FairLevel = Level where it != :trial_and_error
+
+pub const fair_levels: List<FairLevel> = [:gentle, :tricky, :fiendish]
 
 // The marks are right so far, and no strip with at most this many open cells settles another.
 spec fn is_stuck(puzzle: Puzzle, marks: Marks, most_open: Int) -> Bool {
@@ -25,7 +31,7 @@ spec fn never_stuck(puzzle: Puzzle, most_open: Int) -> Bool {
   every marks: Marks { not is_stuck(puzzle, marks, most_open) }
 }
 
-pub fn difficulty_of(puzzle: Puzzle) -> Difficulty {
+pub fn level_of(puzzle: Puzzle) -> Level {
   claim (result == :gentle) == never_stuck(puzzle, 5)
   claim (result == :tricky) == (never_stuck(puzzle, 9) and not never_stuck(puzzle, 5))
 
@@ -33,8 +39,8 @@ pub fn difficulty_of(puzzle: Puzzle) -> Difficulty {
   // reason for every cell.
   claim if takes_trial_and_error(puzzle) returns guesses { (result == :trial_and_error) == guesses }
 
-  if single_strips_solve(puzzle, 5) { return :gentle }
-  if single_strips_solve(puzzle, 9) { return :tricky }
+  if single_strips_solve(puzzle, gentle_open_cells) { return :gentle }
+  if single_strips_solve(puzzle, tricky_open_cells) { return :tricky }
   if takes_trial_and_error(puzzle) { :trial_and_error } else { :fiendish }
 }
 
