@@ -1,8 +1,8 @@
 import json
 import test_tabs { BrowserTab, css, open_tab, role, wait }
 import ./rules/challenge { Challenge }
-import ./rules/level { level_of }
 import ./rules/lace_code
+import ./rules/level { level_of }
 import ./rules/link { Link }
 import ./steps { cell, enter, pin, six_pins, stencil }
 

@@ -1,9 +1,9 @@
 // The counts, pinned round the edge of the lace.
 import widgets/list_keys
+import ../rules/clue { Clue }
 import ../rules/grid { Corner, Row, Strip, strips }
 import ../rules/marks { Marks }
 import ../rules/puzzle { clues_on }
-import ../rules/search { Clue }
 import ../rules/stencils { Stencils }
 import ../rules/tally { standing_of }
 import ./pinning { Pinning }

@@ -9,6 +9,7 @@ import ../drawing/pins { Pins }
 import ../drawing/stencil_editor { StencilEditor }
 import ../level_badge { LevelBadge }
 import ../rules/challenge { Challenge }
+import ../rules/clue { strips_of }
 import ../rules/counting { Part }
 import ../rules/level { Level, level_of }
 import ../rules/stencils { Cell }
@@ -50,7 +51,7 @@ view Bench(challenge: Challenge, game: sitting) {
   var level: Level? = none
 
   live pinning =
-    pinning_for(challenge.puzzle.clues.map(clue => clue.strip()), screen_width.is_narrow)
+    pinning_for(strips_of(challenge.puzzle.clues), screen_width.is_narrow)
 
   // A puzzle that has no next one needs its level, to offer another. It's worked out in a worker if
   // one can be loaded, so that a link opens without waiting for it.

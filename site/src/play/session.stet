@@ -2,6 +2,7 @@
 import extra/undo
 import ../progress
 import ../rules/challenge { Challenge }
+import ../rules/clue { strips_of }
 import ../rules/grid { Strip }
 import ../rules/hints { Hint, hint_for }
 import ../rules/marks { Bounds, Mark, Marks, blank, mark_for }
@@ -19,9 +20,9 @@ pub helper sitting(challenge: Challenge) {
   pub live hints_taken = @record.hints_taken(challenge.puzzle)
   pub live chosen_clue = challenge.puzzle.clues.first_where(clue => clue.strip() == @chosen)
 
-  pub live lit_strips = challenge.puzzle.clues
-    .filter(clue => clue.strip() == @chosen or (@hint is some(shown) and shown.clues().has(clue)))
-    .map(clue => clue.strip())
+  live hinted_strips = @hint.map(shown => strips_of(shown.clues())) else []
+  pub live lit_strips =
+    strips_of(challenge.puzzle.clues).filter(strip => strip == @chosen or @hinted_strips.has(strip))
 
   // The cell that a hint is about, or else those on which the chosen strip still depends.
   pub live lit_cells: List<Cell> = if @hint is some(shown) and @is_explained {

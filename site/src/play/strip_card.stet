@@ -1,10 +1,10 @@
 // A close look at one strip: its tiles laid out flat, and its count as a sum of products.
 import icons { Icon }
 import ../drawing/shapes { cell_shape, flat_shape }
+import ../rules/clue { Clue }
 import ../rules/counting { Part }
 import ../rules/grid { Strip, positions }
 import ../rules/marks { Marks, thread_of }
-import ../rules/search { Clue }
 import ../rules/stencils { Cell, Scale, Stencils, cell_at }
 import ../rules/tally { Share, factor_span, part_span, shares_of, span_of, standing_of }
 import ./session { sitting }

@@ -1,5 +1,6 @@
 // A puzzle as it's put to the player, with its name and any stencils that are given away.
 import ./book { Entry }
+import ./clue { are_on }
 import ./generator { puzzle_for }
 import ./hints { hint_for }
 import ./link { Link }
@@ -44,7 +45,7 @@ pub fn Challenge.linked(link: Link) -> Challenge? {
   // A link with pins opens exactly those, and just when only one set of stencils fits them.
   claim link.pins.is_empty() or (result is not none) == makes_a_puzzle(link.stencils, link.pins)
   claim if result is some(challenge) and not link.pins.is_empty() {
-    challenge.puzzle.clues.map(clue => clue.strip()) == link.pins
+    are_on(challenge.puzzle.clues, link.pins)
   }
 
   if link.pins.is_empty() {

@@ -2,10 +2,11 @@
 import random
 import ./book { entries }
 import ./challenge { Challenge }
+import ./clue { strips_of }
 import ./efforts { deal_recipe }
-import ./level { FairLevel, Level, level_of }
 import ./generator { attempt }
 import ./grid { positions }
+import ./level { FairLevel, Level, level_of }
 import ./link { Link }
 import ./stencils { Scale, Stencils, cell_at }
 
@@ -33,7 +34,7 @@ pub fn try_to_deal(level: FairLevel, seed: u64) -> Link? {
 
   var rng = random.new(seed)
   proposed = try attempt(edit rng, deal_recipe(level))
-  link = Link { stencils: proposed.solution, pins: proposed.clues.map(clue => clue.strip()) }
+  link = Link { stencils: proposed.solution, pins: strips_of(proposed.clues) }
   dealt = try Challenge.named(link.text())
   is_right = dealt.puzzle.solution == link.stencils
     and dealt.puzzle.clues.size <= 16

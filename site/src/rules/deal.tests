@@ -15,7 +15,7 @@ test "twenty deals of a level have that level, differ, and take few tries" {
     saved.push(link.text())
 
     puzzle = (Challenge.named(link.text()) else panic("it opens")).puzzle
-    expect puzzle.clues.map(clue => clue.strip()) == link.pins and 1 <= link.pins.size <= 16
+    expect strips_of(puzzle.clues) == link.pins and 1 <= link.pins.size <= 16
     expect level_of(puzzle) == level and not takes_trial_and_error(puzzle)
     for first in [0, 9, 18] {
       expect puzzle.solution[first..first + 9].count(is_kept => not is_kept) is 2 | 3

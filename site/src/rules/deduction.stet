@@ -1,6 +1,7 @@
 // Solving as a person would: by one or two strips at a time, with only a few cells in mind.
+import ./clue { Clue, fits, only_open_cells_matter }
 import ./marks { Bounds, Marks, agrees, blank, mark_for }
-import ./search { Clue, find_fit, fits, only_open_cells_matter }
+import ./search { find_fit }
 import ./stencils { Cell, Stencils }
 
 // How much thought one step may take.

@@ -1,3 +1,4 @@
+import ./clue { strips_of }
 import ./grid { strips }
 import ./puzzle { Puzzle }
 import ./samples { pascal, top_row }
@@ -31,5 +32,5 @@ test "Pascal's triangle takes a pair of strips, and the clues that solve it make
   needed =
     clues_needed(pascal, all, Effort { ..one_strip, may_pair: true }) else panic("it can be solved")
   expect needed.size < 27
-  expect Puzzle.of(pascal, needed.map(clue => clue.strip())) is not none
+  expect Puzzle.of(pascal, strips_of(needed)) is not none
 }

@@ -1,11 +1,12 @@
 // Makes puzzles. Nothing here has to be trusted, since `Puzzle.of` checks whatever it proposes.
 import random { Rng }
+import ./clue { Clue, fits }
 import ./deduction { Effort, clues_needed, contrary }
 import ./efforts { Recipe, frozen_fiendish, frozen_gentle }
 import ./grid { Position, Strip, positions, strips }
 import ./marks { agrees, blank, mark_for }
 import ./puzzle { Puzzle, clues_on, count_alike, makes_a_puzzle }
-import ./search { Clue, first_fit, fits }
+import ./search { first_fit }
 import ./stencils { Scale, Stencils, cell_at }
 
 const mirror_images: [Position; 9] = [0, 3, 2, 1, 8, 7, 6, 5, 4]

@@ -1,4 +1,5 @@
 // Hints: the next cell to mark, and the reason for it.
+import ./clue { Clue, fits }
 import ./deduction {
   Step, contrary, forces, forces_no_cell, is_one_or_two_of, is_sound, next_step, no_one_clue_helps,
 }
@@ -6,7 +7,7 @@ import ./efforts { hint_effort }
 import ./grid { position_name }
 import ./marks { Bounds, Marks, agrees, blank, mark_for }
 import ./puzzle { Puzzle }
-import ./search { Clue, find_fit, fits }
+import ./search { find_fit }
 import ./stencils { Cell, Stencils, pieces_in, position_of, scale_of }
 import ./tally { span_of, standing_of }
 

@@ -1,10 +1,10 @@
 // How hard a puzzle is.
+import ./clue { Clue, open_cells_shrink }
 import ./deduction { Effort, forces, next_step, no_one_clue_helps, settles_nothing, forces_no_cell }
 import ./efforts { gentle_open_cells, tricky_open_cells }
 import ./hints { takes_trial_and_error }
 import ./marks { Bounds, Marks, agrees, blank, mark_for }
 import ./puzzle { Puzzle }
-import ./search { Clue, open_cells_shrink }
 import ./stencils { Cell }
 
 pub table Level   | label: Str {

@@ -1,6 +1,7 @@
 import random
 import ./book { entries }
 import ./challenge { Challenge }
+import ./clue { strips_of }
 import ./generator { puzzle_for, random_stencils }
 import ./grid { strips }
 import ./stencils { stencils_from }
@@ -75,7 +76,7 @@ test "levels agree with a plain model, as a puzzle's pins are taken away" {
   var seen = Set<Level>()
   for _ in 0..25 {
     solution = random_stencils(edit rng)
-    var pinned = (puzzle_for(solution) else continue).clues.map(clue => clue.strip())
+    var pinned = strips_of((puzzle_for(solution) else continue).clues)
     rng.shuffle(edit pinned)
     while Puzzle.of(solution, pinned) is some(puzzle) {
       level = level_of(puzzle)

@@ -1,9 +1,10 @@
 // The puzzle that the studio offers for a design. It's judged as its link will open it.
 import ./challenge { Challenge }
+import ./clue { are_on, strips_of }
 import ./design { Design }
-import ./level { Level, level_of }
 import ./generator { puzzle_for }
 import ./grid { Strip, strips }
+import ./level { Level, level_of }
 import ./link { Link }
 import ./puzzle { count_alike, makes_a_puzzle }
 import ./stencils { Stencils }
@@ -16,7 +17,7 @@ pub fn offer_for(design: Design) -> Offer? {
   claim if result is some(offer) {
     Challenge.linked(offer.link) is some(opened)
       and opened.puzzle.solution == design.stencils
-      and opened.puzzle.clues.map(clue => clue.strip()) == offer.pins
+      and are_on(opened.puzzle.clues, offer.pins)
       and level_of(opened.puzzle) == offer.level
   }
 
@@ -41,15 +42,15 @@ pub fn offer_for(design: Design) -> Offer? {
 
   link = Link { stencils: design.stencils, pins: design.own_pins() else [] }
   puzzle = (try Challenge.linked(link)).puzzle
-  Offer { link, pins: puzzle.clues.map(clue => clue.strip()), level: level_of(puzzle) }
+  Offer { link, pins: strips_of(puzzle.clues), level: level_of(puzzle) }
 }
 
 // The pins of a plain link. A lace with a twin has no such link, and so has none.
 pub fn plain_pins(stencils: Stencils) -> List<Strip> {
   claim if Challenge.linked(Link { stencils }) is some(opened) {
-    result == opened.puzzle.clues.map(clue => clue.strip())
+    are_on(opened.puzzle.clues, result)
   }
 
   puzzle = puzzle_for(stencils) else return []
-  puzzle.clues.map(clue => clue.strip())
+  strips_of(puzzle.clues)
 }

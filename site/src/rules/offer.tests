@@ -1,7 +1,7 @@
 import random
 import ./generator { random_stencils }
 import ./grid { tiles }
-import ./puzzle { clues_on, find_rival }
+import ./puzzle { clues_on, search_for_rival }
 import ./stencils { Stencils, stencils_from }
 
 fn pinned(stencils: Stencils, pins: [Strip]) -> Design {
@@ -23,11 +23,11 @@ test "an offer's text opens its lace, pins and level, whatever order the pins we
     for _ in 0..4 {
       (stencils, pins) = (random_stencils(edit rng), rng.sample(strips, count))
       offered = offer_for(pinned(stencils, pins))
-      expect (offered is none) == (find_rival(stencils, clues_on(stencils, pins)) is not none)
+      expect (offered is none) == (search_for_rival(stencils, clues_on(stencils, pins)) is not none)
       offer = offered else continue
       opened = (Challenge.named(offer.link.text()) else panic("it was offered")).puzzle
       expect opened.solution == stencils and level_of(opened) == offer.level
-      expect opened.clues.map(clue => clue.strip()) == offer.pins
+      expect strips_of(opened.clues) == offer.pins
       expect offer.pins.size == count and pins.all(pin => offer.pins.has(pin))
       offers += 1
     }

@@ -1,8 +1,9 @@
 // A puzzle: hidden stencils, and counts that no other stencils fit.
+import ./clue { Clue, are_on, fits }
 import ./grid { Strip }
 import ./marks { agrees, blank, mark_for }
-import ./search { Clue, first_fit, fits }
-import ./sieve { has_rival }
+import ./search { first_fit }
+import ./sieve
 import ./stencils { Scale, Stencils, is_empty, pieces_in }
 
 // Only this file can make a Puzzle, so whatever the page puts in front of a player keeps the rules.
@@ -32,7 +33,7 @@ pub spec fn makes_a_puzzle(solution: Stencils, strips: [Strip]) -> Bool {
 }
 
 pub fn clues_on(solution: Stencils, strips: [Strip]) -> List<Clue> {
-  claim result.map(clue => clue.strip()) == strips
+  claim are_on(result, strips)
   claim every other: Stencils { fits(other, result) == count_alike(other, solution, strips) }
 
   strips.map(strip => Clue(solution, strip))
@@ -40,14 +41,14 @@ pub fn clues_on(solution: Stencils, strips: [Strip]) -> List<Clue> {
 
 pub fn Puzzle.of(solution: Stencils, strips: [Strip]) -> Puzzle? {
   claim if result is some(puzzle) { puzzle.solution == solution }
-  claim if result is some(puzzle) { puzzle.clues.map(clue => clue.strip()) == strips }
+  claim if result is some(puzzle) { are_on(puzzle.clues, strips) }
 
   // All that's refused is what would break a rule.
   claim (result is not none) == makes_a_puzzle(solution, strips)
 
   clues = clues_on(solution, strips)
   if Scale.all.any(scale => is_empty(solution, scale)) { return none }
-  if has_rival(solution, clues) { return none }
+  if sieve.has_rival(solution, clues) { return none }
   Puzzle { solution, clues }
 }
 
@@ -58,13 +59,15 @@ pub fn find_twin(stencils: Stencils) -> Stencils? {
     every other: Stencils { not is_twin(other, stencils) }
   }
 
-  find_rival(stencils, clues_on(stencils, grid.strips))
+  search_for_rival(stencils, clues_on(stencils, grid.strips))
 }
 
 pub spec fn is_twin(a: Stencils, b: Stencils) -> Bool { a != b and count_alike(a, b, grid.strips) }
 
-// Returns other stencils that fit the same clues, if there are any.
-pub fn find_rival(solution: Stencils, clues: [Clue]) -> Stencils? {
+// Returns other stencils that fit the same clues, if there are any. The studio needs a twin itself,
+// to outline where it differs, and the sieve only says whether there's one. This is quick with all
+// 81 counts, but can take over a second with a few long strips, so `Puzzle.of` asks the sieve.
+pub fn search_for_rival(solution: Stencils, clues: [Clue]) -> Stencils? {
   claim if result is some(rival) {
     rival != solution and fits(rival, clues)
   } else {

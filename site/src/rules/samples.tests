@@ -1,8 +1,8 @@
 // Stencils and clues for the other tests to share.
+import ./clue { Clue }
 import ./counting { Crossing }
 import ./grid { Row, Strip }
 import ./puzzle { Puzzle }
-import ./search { Clue }
 import ./stencils { stencils_from }
 
 // Pascal's triangle modulo 3, which drops every triangle that points down.

@@ -1,4 +1,4 @@
-import ./grid { tiles }
+import ./grid { Strip, tiles }
 import ./marks { blank, marks_of }
 import ./samples { top_row }
 import ./stencils { remains }
@@ -9,13 +9,6 @@ test "a count that's in reach can still be impossible" {
     .filled_by(11, count => count)
     .filter(count => find_fit(blank, [top_row(4, count)]) is not none)
   expect possible == [0, 1, 2, 3, 4, 6, 9]
-}
-
-test "cells behind a cut one no longer matter" {
-  var marks = blank
-  expect top_row(1, 0).open_cells(Bounds(marks)) == [0, 9, 19, 20, 21]
-  marks[9] = :cut
-  expect top_row(1, 0).open_cells(Bounds(marks)).is_empty()
 }
 
 test "the search agrees with trying every way to finish the marks" (

@@ -4,8 +4,8 @@
 // takes a count at a time. It sorts the large and middle stencils' patterns into the few kinds that
 // the strip can tell apart, and goes on with each pair of kinds and the small patterns that make
 // the count with them.
+import ./clue { Clue, fits }
 import ./counting { groups_keep_to_their_stencils, kept_among }
-import ./search { Clue, fits }
 import ./stencils { Cell, Scale, Stencils, cell_at, scale_of, pieces_in, position_of }
 
 part lemmas/sieve
@@ -122,7 +122,8 @@ fn making(clue: Clue, so_far: Factors, kinds: [Kind]) -> List<Pattern> {
   patterns
 }
 
-// Whether any stencils but the solution fit the clues.
+// Whether any stencils but the solution fit the clues. Unlike `search_for_rival` in puzzle.stet,
+// it doesn't say which. The tests compare the two.
 pub fn has_rival(solution: Stencils, clues: [Clue]) -> Bool {
   claim result == any other: Stencils { other != solution and fits(other, clues) }
   claim terminates

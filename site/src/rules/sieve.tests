@@ -1,7 +1,7 @@
 import random
 import ./grid { strips }
 import ./link { Link }
-import ./puzzle { clues_on, find_rival }
+import ./puzzle { clues_on, search_for_rival }
 
 test "the sieve agrees with the search, as pins are added until there's one answer" (
   solution: Stencils,
@@ -11,7 +11,8 @@ test "the sieve agrees with the search, as pins are added until there's one answ
   var rng = random.new(seed)
   clues = clues_on(solution, rng.sample(strips, 81))
   for count in [0, 8, 12, 18, 81] {
-    expect has_rival(solution, clues[..count]) == (find_rival(solution, clues[..count]) is not none)
+    expect has_rival(solution, clues[..count])
+      == (search_for_rival(solution, clues[..count]) is not none)
   }
 }
 

@@ -1,11 +1,11 @@
 // How the player's marks measure up to the counts.
+import ./clue { Clue, fits }
 import ./counting {
   Part, counts_grow, kept_among, parts_count_their_own, parts_divide_strip, pieces_in_part,
 }
 import ./grid { Strip, Tile }
 import ./marks { Bounds, Marks, agrees, mark_for, marks_of }
 import ./puzzle { Puzzle }
-import ./search { Clue, fits }
 import ./stencils { Cell, Stencils, pieces_in }
 
 // The fewest and the most pieces that there can be, however the open cells turn out.
