@@ -1,20 +1,32 @@
 import random { Rng }
-import ../rules/grid { strips }
-import ./shapes { lace_center }
+import ../rules/grid { strips, tiles }
+import ./shapes { strip_corners, tile_shape }
+
+// Its sign tells which side of the line the point is on.
+fn turn(a: Point, b: Point, point: Point) -> F64 {
+  (b.x - a.x) * (point.y - a.y) - (b.y - a.y) * (point.x - a.x)
+}
+
+// The line goes on past both points.
+fn distance_from_line(point: Point, a: Point, b: Point) -> F64 {
+  turn(a, b, point).abs() / a.distance(b)
+}
+
+fn distance_from_segment(point: Point, a: Point, b: Point) -> F64 {
+  (across, down) = (b.x - a.x, b.y - a.y)
+  share = ((point.x - a.x) * across + (point.y - a.y) * down) / (across * across + down * down)
+  along = share.clamp(0.0, 1.0)
+  point.distance(Point { x: a.x + along * across, y: a.y + along * down })
+}
 
 fn distance_from_shaft(point: Point, pin: Pin) -> F64 {
   shaft = pin.shaft()
   var least = point.distance(pin.head)
   for at in 1..shaft.size {
-    least = min(least, distance_from_line(point, shaft[at - 1], shaft[at]))
+    least = min(least, distance_from_segment(point, shaft[at - 1], shaft[at]))
   }
 
   least
-}
-
-// Its sign tells which side of the line the point is on.
-fn turn(a: Point, b: Point, point: Point) -> F64 {
-  (b.x - a.x) * (point.y - a.y) - (b.y - a.y) * (point.x - a.x)
 }
 
 fn shafts_cross(one: Pin, other: Pin) -> Bool {
@@ -29,12 +41,7 @@ fn shafts_cross(one: Pin, other: Pin) -> Bool {
   false
 }
 
-fn distance_from_line(point: Point, a: Point, b: Point) -> F64 {
-  (across, down) = (b.x - a.x, b.y - a.y)
-  share = ((point.x - a.x) * across + (point.y - a.y) * down) / (across * across + down * down)
-  along = share.clamp(0.0, 1.0)
-  point.distance(Point { x: a.x + along * across, y: a.y + along * down })
-}
+fn lone_pin(strip: Strip) -> Pin { pinning_for([strip], false).pins[0] }
 
 // What a player needs of any pins on a screen 390 pixels wide, of which the picture has 351 or
 // more.
@@ -46,8 +53,8 @@ fn expect_easy_to_read(pinned: [Strip]) {
   for at, pin in pins {
     expect frame.around(pin.head, radius) == frame
 
-    // However it bends, its point is on the line that shapes.tests finds to be its strip's.
-    usual = pin_for(pinned[at], [])
+    // However it bends, its point is on the line that the first test finds to be its strip's.
+    usual = lone_pin(pinned[at])
     last = pin.bends.last() else pin.head
     expect pin.entry == usual.entry and turn(usual.entry, usual.head, last).abs() < 0.001
     expect last.distance(usual.head) < max(last.distance(pin.entry), usual.head.distance(pin.entry))
@@ -60,21 +67,6 @@ fn expect_easy_to_read(pinned: [Strip]) {
       for point in pin.shaft() { expect distance_from_shaft(point, other) > 4.0 }
     }
   }
-}
-
-test "on a phone, any run of up to 16 neighboring pins is large, in the frame and apart" {
-  for first in 0..81 {
-    for count in 1..=16 {
-      expect_easy_to_read(List.filled_by(count, at => strips[(first + at) % 81]))
-    }
-  }
-}
-
-test "so are 16 pins that are scattered, or bunched together" (seed: u32) {
-  var rng = random.new(seed)
-  (first, spread) = (rng.below(81), 16 + rng.below(66))
-  chosen = rng.sample(List.filled_by(spread, at => strips[(first + at) % 81]), 16)
-  expect_easy_to_read(strips.filter(strip => chosen.has(strip)))
 }
 
 // Pins in up to four bunches, which often meet at the lace's corners.
@@ -93,6 +85,55 @@ fn random_pins(edit rng: Rng, count: Int) -> List<Strip> {
   }
 
   strips.filter(strip => chosen.has(strip))
+}
+
+test "a pin points along the tiles of its own strip, and the strip's outline hugs them" {
+  for at, pin in pinning_for(strips, false).pins {
+    strip = strips[at]
+    for tile in tiles {
+      is_on_line =
+        distance_from_line(tile_shape(tile).center, pin.head, pin.entry) < row_height / 2.0
+      expect is_on_line == strip.holds(tile)
+    }
+
+    for corner in strip_corners(strip) {
+      expect (distance_from_line(corner, pin.head, pin.entry) - row_height / 2.0).abs() < 0.001
+    }
+  }
+}
+
+test "on a wide screen, no two pinheads overlap, however many strips are pinned" {
+  all = pinning_for(strips, false)
+  for at, a in strips {
+    for other_at, b in strips {
+      if a == b { continue }
+      pair = pinning_for([a, b], false)
+      expect pair.pins[0].head.distance(pair.pins[1].head) > 2.0 * pair.radius
+      expect all.pins[at].head.distance(all.pins[other_at].head) > 2.0 * all.radius
+    }
+  }
+}
+
+test "a strip's tiles are listed in order from its pin" {
+  for strip in strips {
+    distances = strip.tiles().map(tile => tile_shape(tile).center.distance(lone_pin(strip).head))
+    for at in 1..distances.size { expect distances[at - 1] < distances[at] }
+  }
+}
+
+test "on a phone, any run of up to 16 neighboring pins is large, in the frame and apart" {
+  for first in 0..81 {
+    for count in 1..=16 {
+      expect_easy_to_read(List.filled_by(count, at => strips[(first + at) % 81]))
+    }
+  }
+}
+
+test "so are 16 pins that are scattered, or bunched together" (seed: u32) {
+  var rng = random.new(seed)
+  (first, spread) = (rng.below(81), 16 + rng.below(66))
+  chosen = rng.sample(List.filled_by(spread, at => strips[(first + at) % 81]), 16)
+  expect_easy_to_read(strips.filter(strip => chosen.has(strip)))
 }
 
 test "on a phone, any pins leave the lace 200 wide, and no head covers another or its shaft" {

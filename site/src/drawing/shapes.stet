@@ -5,7 +5,7 @@ import ../rules/grid { Corner, Position, Strip, Tile, band, points_down }
 pub const side = 20.0
 
 pub const row_height = side * F64(3).sqrt() / 2.0
-const third_of_a_turn = 2.0943951023931953
+pub const third_of_a_turn = 2.0943951023931953
 
 pub data Point { x: F64, y: F64 }
 
@@ -82,6 +82,13 @@ pub fn strip_corners(strip: Strip) -> [Point; 4] {
   [near[0], near[1], far[1], far[0]]
 }
 
+// A point `length` outside the lace, on the line of a strip's middle, or some rows to one side of
+// it.
+pub fn out_from(strip: Strip, length: F64, shift: F64 = 0.0) -> Point {
+  depth = F64(strip.row) + 0.5 + shift
+  rotated(strip.corner, -depth * side / 2.0 - length, depth * row_height)
+}
+
 // What a picture shows of the plane.
 pub data Frame { left: F64, top: F64, right: F64, bottom: F64 }
 
@@ -102,49 +109,4 @@ pub fn Frame.around(self, center: Point, radius: F64) -> Frame {
     right: max(@right, center.x + radius),
     bottom: max(@bottom, center.y + radius),
   }
-}
-
-pub const pin_radius = 15.0
-
-// A count is written on the head of a pin, which points along the middle of its strip.
-pub data Pin { head: Point, bends: List<Point> = [], entry: Point }
-
-pub fn Pin.shaft(self) -> List<Point> { [@head] + @bends + [@entry] }
-
-pub fn pin_for(strip: Strip, pinned: [Strip], longer: F64 = 68.0) -> Pin {
-  // A head is wider than a strip, so of two that are side by side, one stands further out.
-  is_crowded =
-    pinned.any(other => other.corner == strip.corner and (other.row - strip.row).abs() == 1)
-  pin_of_length(strip, if is_crowded and strip.row % 2 == 1 { longer } else { 30.0 })
-}
-
-// A point outside the lace, on the line of a strip's middle, or some rows to one side of it.
-fn out_from(strip: Strip, length: F64, shift: F64 = 0.0) -> Point {
-  depth = F64(strip.row) + 0.5 + shift
-  rotated(strip.corner, -depth * side / 2.0 - length, depth * row_height)
-}
-
-fn pin_of_length(strip: Strip, length: F64) -> Pin {
-  Pin { head: out_from(strip, length), entry: out_from(strip, 0.0) }
-}
-
-// This much of a bent pin, at its point, is still in line with its strip.
-pub const point_length = 8.0
-
-// A pin whose head stands `shift` rows to one side. It's straight again from `straight_from` on.
-pub fn bent_pin(strip: Strip, length: F64, shift: F64, straight_from: F64) -> Pin {
-  if shift == 0.0 { return pin_of_length(strip, length) }
-  Pin {
-    head: out_from(strip, length, shift: shift),
-    bends: [out_from(strip, straight_from, shift: shift), out_from(strip, point_length)],
-    entry: out_from(strip, 0.0),
-  }
-}
-
-// A point at some distance from the head. With no turn, it's straight on from the shaft.
-pub fn Pin.beside_head(self, twelfths_of_a_turn: Int, distance: F64) -> Point {
-  neck = @bends.first() else @entry
-  angle =
-    (@head.y - neck.y).atan2(@head.x - neck.x) + F64(twelfths_of_a_turn) * third_of_a_turn / 4.0
-  Point { x: @head.x + distance * angle.cos(), y: @head.y + distance * angle.sin() }
 }
