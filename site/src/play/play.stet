@@ -50,8 +50,7 @@ view Bench(challenge: Challenge, game: sitting) {
   var pointed_part: Part? = none
   var level: Level? = none
 
-  live pinning =
-    pinning_for(strips_of(challenge.puzzle.clues), screen_width.is_narrow)
+  live pinning = pinning_for(strips_of(challenge.puzzle.clues), screen_width.is_narrow)
 
   // A puzzle that has no next one needs its level, to offer another. It's worked out in a worker if
   // one can be loaded, so that a link opens without waiting for it.

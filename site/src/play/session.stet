@@ -21,6 +21,7 @@ pub helper sitting(challenge: Challenge) {
   pub live chosen_clue = challenge.puzzle.clues.first_where(clue => clue.strip() == @chosen)
 
   live hinted_strips = @hint.map(shown => strips_of(shown.clues())) else []
+
   pub live lit_strips =
     strips_of(challenge.puzzle.clues).filter(strip => strip == @chosen or @hinted_strips.has(strip))
 
