@@ -1,7 +1,7 @@
 // Buttons that deal a fresh puzzle, and open it at its own link.
 import icons { Icon }
 import router
-import worker
+import ./background { in_background }
 import ./progress
 import ./rules/deal { is_fresh, try_to_deal }
 import ./rules/level { FairLevel }
@@ -18,12 +18,7 @@ pub view Dealer(levels: [FairLevel], article: Str, is_primary: Bool = false) {
     level = @wanted else return
     loop {
       seed = Random.bytes(8).load_le64(0)
-
-      // If no worker can be loaded, the page makes each try itself, and responds between them.
-      tried = await worker.run(() => try_to_deal(level, seed)) else {
-        await sleep(1ms)
-        try_to_deal(level, seed)
-      }
+      tried = await in_background(() => try_to_deal(level, seed))
 
       // Progress is read afresh, since another tab may have saved some meanwhile.
       if tried is some(link) and is_fresh(link.stencils, progress.records.keys()) {

@@ -1,5 +1,5 @@
 // The list of puzzles, which fills up with lace as they're solved.
-import worker
+import ./background { in_background }
 import ./beyond { Listing, listings_of }
 import ./dealer { Dealer }
 import ./drawing/keepsake { Keepsake }
@@ -79,11 +79,7 @@ view Beyond() {
 
     while @waiting is some(listing) {
       name = copy listing.name
-      level = await worker.run(() => level_of_name(name)) else {
-        await sleep(1ms)
-        level_of_name(name)
-      }
-
+      level = await in_background(() => level_of_name(name))
       @levels[name] = level
     }
   }

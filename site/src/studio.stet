@@ -2,10 +2,10 @@
 import icons { Icon }
 import random
 import storage
-import worker
 import extra/undo
 import widgets/shortcuts
 import widgets/toasts
+import ./background { in_background }
 import ./commands { undo_commands }
 import ./drawing/lace { Lace }
 import ./drawing/pinning { pinning_for }
@@ -99,13 +99,13 @@ pub view Studio() {
   // No count can determine these cells. A second twin may put others in doubt too.
   live doubtful = cells.filter(cell => @twin is some(other) and other[cell] != @design[cell])
 
-  // Judging can take most of a second, so it's done in a worker if one can be loaded.
+  // Judging can take most of a second.
   task judge_design {
     run while @twin is none
     restart on @saved.value
 
     shown = @saved.value
-    @latest = await worker.run(() => judge(shown)) else judge(shown)
+    @latest = await in_background(() => judge(shown))
   }
 
   // A click that comes before the verdict does just what it would have done afterward.

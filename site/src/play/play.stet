@@ -1,7 +1,7 @@
 // The screen on which a puzzle is solved.
 import icons { Icon }
-import worker
 import widgets/shortcuts
+import ../background { in_background }
 import ../commands { puzzle_commands, undo_commands }
 import ../drawing/lace { Lace, Spotlight }
 import ../drawing/pinning { pinning_for }
@@ -52,13 +52,13 @@ view Bench(challenge: Challenge, game: sitting) {
 
   live pinning = pinning_for(strips_of(challenge.puzzle.clues), screen_width.is_narrow)
 
-  // A puzzle that has no next one needs its level, to offer another. It's worked out in a worker if
-  // one can be loaded, so that a link opens without waiting for it.
+  // A puzzle that has no next one needs its level, to offer another. A link opens without waiting
+  // for it.
   task judge_level {
     run while challenge.next is none
 
     puzzle = challenge.puzzle
-    @level = await worker.run(() => level_of(puzzle)) else level_of(puzzle)
+    @level = await in_background(() => level_of(puzzle))
   }
 
   task forget_part {
