@@ -3,7 +3,7 @@ import widgets/dialog
 import widgets/shortcuts
 import ./commands { puzzle_commands, undo_commands }
 import ./drawing/keepsake { Keepsake }
-import ./drawing/shapes { cell_shape }
+import ./drawing/shapes { cell_shape, stencil_view_box }
 import ./rules/grid { positions }
 import ./rules/stencils { Scale, Stencils, cell_at, cells, scale_of, stencils_from }
 
@@ -74,7 +74,7 @@ pub view Help(on.close) {
 
 view Cut(scale: Scale) {
   <figure class="scale-{scale.name}">
-    <svg class="cutter" viewBox="-31 -1 62 54" aria-hidden="true">
+    <svg class="cutter" viewBox={stencil_view_box} aria-hidden="true">
       for position in positions {
         <polygon
           class.kept={example[cell_at(scale, position)]}

@@ -3,6 +3,7 @@ import ./background { in_background }
 import ./beyond { Listing, listings_of }
 import ./dealer { Dealer }
 import ./drawing/keepsake { Keepsake }
+import ./drawing/shapes { stencil_view_box }
 import ./level_badge { LevelBadge }
 import ./progress
 import ./rules/book { Entry, chapters, entries }
@@ -56,7 +57,7 @@ view Swatch(entry: Entry) {
 }
 
 view Uncut(sign: Str) {
-  <svg class="uncut" viewBox="-31 -1 62 54" aria-hidden="true">
+  <svg class="uncut" viewBox={stencil_view_box} aria-hidden="true">
     <polygon points="0,0 30,52 -30,52"/>
     <text y="40">{sign}</text>
   </svg>

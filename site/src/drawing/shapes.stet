@@ -40,6 +40,9 @@ pub fn cell_shape(at: Position) -> Triangle {
   triangle_at(band(:top, at), band(:left, at), band(:right, at), points_down(at))
 }
 
+// This fits a stencil's nine cells, with a little room for their outlines.
+pub const stencil_view_box = "-31 -1 62 54"
+
 // The tile at an index of a strip that's laid out flat, from left to right.
 pub fn flat_shape(index: Int) -> Triangle { triangle_at(0, index + 1, 0, index % 2 == 1) }
 

@@ -3,7 +3,7 @@ import icons { Icon }
 import ../rules/grid { Position, position_name, positions }
 import ../rules/marks { Mark, Marks }
 import ../rules/stencils { Cell, Scale, cell_at }
-import ./shapes { cell_shape }
+import ./shapes { cell_shape, stencil_view_box }
 
 pub data Move { cell: Cell, mark: Mark }
 
@@ -66,7 +66,7 @@ view Stencil(
   }
 
   <figure class="stencil scale-{scale.name}" class.locked={is_locked}>
-    <svg viewBox="-31 -1 62 54" role="group" aria-label="{scale.label} stencil">
+    <svg viewBox={stencil_view_box} role="group" aria-label="{scale.label} stencil">
       for position in positions {
         cell = cell_at(scale, position)
         <g

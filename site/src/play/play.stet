@@ -18,34 +18,34 @@ import ../sharing { link_to }
 import ../undo_buttons { UndoButtons }
 import ./hint_card { HintCard }
 import ./legend { Legend }
-import ./session { sitting }
+import ./sitting { sitting }
 import ./solved_card { SolvedCard }
 import ./strip_card { StripCard }
 
 // The children are drawn above the puzzle, and the shortcuts work from there too.
 pub view Play(challenge: Challenge, children: view()) {
-  live game = sitting(challenge)
+  live this_sitting = sitting(challenge)
   var listener = shortcuts.Listener()
 
   fn press(key: KeyEvent) {
     command = @listener.press(key, undo_commands + puzzle_commands) else return
     match command {
       // A key that's held down would give the whole puzzle away.
-      :hint => if not key.repeat { @game.ask_for_hint() }
-      :undo => @game.step_back()
-      :redo => @game.step_forward()
-      :next_strip => @game.browse(1)
-      :previous_strip => @game.browse(-1)
+      :hint => if not key.repeat { @this_sitting.ask_for_hint() }
+      :undo => @this_sitting.step_back()
+      :redo => @this_sitting.step_forward()
+      :next_strip => @this_sitting.browse(1)
+      :previous_strip => @this_sitting.browse(-1)
     }
   }
 
   <div class="sitting" on.keydown={press(event)}>
     children()
-    <Bench challenge={challenge} game={@game}/>
+    <Bench challenge={challenge} sitting={@this_sitting}/>
   </div>
 }
 
-view Bench(challenge: Challenge, game: sitting) {
+view Bench(challenge: Challenge, sitting: sitting) {
   var pointed: Cell? = none
   var pointed_part: Part? = none
   var level: Level? = none
@@ -62,7 +62,7 @@ view Bench(challenge: Challenge, game: sitting) {
   }
 
   task forget_part {
-    restart on game.chosen
+    restart on sitting.chosen
 
     @pointed_part = none
   }
@@ -70,52 +70,52 @@ view Bench(challenge: Challenge, game: sitting) {
   <main class="bench">
     <div class="picture">
       <Lace
-        marks={game.marks}
-        echo={if not game.is_solved { @pointed } else { none }}
-        is_dyed={game.is_solved}
+        marks={sitting.marks}
+        echo={if not sitting.is_solved { @pointed } else { none }}
+        is_dyed={sitting.is_solved}
         frame={@pinning.frame}
       >
         <Pins
           clues={challenge.puzzle.clues}
           pinning={@pinning}
-          marks={game.marks}
-          lit={game.lit_strips}
-          on.choose={game.choose(value)}
+          marks={sitting.marks}
+          lit={sitting.lit_strips}
+          on.choose={sitting.choose(value)}
         />
-        if @pointed_part is some(one) and game.chosen_clue is some(clue) {
+        if @pointed_part is some(one) and sitting.chosen_clue is some(clue) {
           <Spotlight lit={clue.strip().tiles().filter(tile => one.holds(tile))}/>
         }
       </Lace>
     </div>
     <div class="tools">
-      <Toolbar challenge={challenge} level={@level} game={game}/>
+      <Toolbar challenge={challenge} level={@level} sitting={sitting}/>
       <StencilEditor
-        marks={game.marks}
+        marks={sitting.marks}
         cycle={[:open, :kept, :cut]}
         locked={challenge.given}
-        lit={game.lit_cells}
-        on.move={game.mark(value.cell, value.mark)}
+        lit={sitting.lit_cells}
+        on.move={sitting.mark(value.cell, value.mark)}
         on.point={@pointed = value}
       />
-      if game.is_solved {
-        <SolvedCard challenge={challenge} level={@level} hints={game.hints_taken}/>
+      if sitting.is_solved {
+        <SolvedCard challenge={challenge} level={@level} hints={sitting.hints_taken}/>
       }
-      if game.hint is some(hint) { <HintCard hint={hint} game={game}/> }
-      if game.chosen_clue is some(clue) {
+      if sitting.hint is some(hint) { <HintCard hint={hint} sitting={sitting}/> }
+      if sitting.chosen_clue is some(clue) {
         <StripCard
           clue={clue}
           solution={challenge.puzzle.solution}
-          game={game}
+          sitting={sitting}
           on.point={@pointed_part = value}
         />
-      } else if not game.is_solved {
-        <Legend given={challenge.given} on.browse={game.browse(1)}/>
+      } else if not sitting.is_solved {
+        <Legend given={challenge.given} on.browse={sitting.browse(1)}/>
       }
     </div>
   </main>
 }
 
-view Toolbar(challenge: Challenge, level: Level?, game: sitting) {
+view Toolbar(challenge: Challenge, level: Level?, sitting: sitting) {
   <div class="toolbar">
     if challenge.is_in_book {
       <h2>{challenge.title}</h2>
@@ -126,17 +126,17 @@ view Toolbar(challenge: Challenge, level: Level?, game: sitting) {
       </hgroup>
     }
     <UndoButtons
-      can_undo={game.can_undo}
-      can_redo={game.can_redo}
-      on.undo={game.step_back()}
-      on.redo={game.step_forward()}
+      can_undo={sitting.can_undo}
+      can_redo={sitting.can_redo}
+      on.undo={sitting.step_back()}
+      on.redo={sitting.step_forward()}
     />
     <button
       class="ghost icon"
       aria-label="Start over"
       data-tip="Start over"
-      disabled={game.is_untouched}
-      on.click={game.start_over()}
+      disabled={sitting.is_untouched}
+      on.click={sitting.start_over()}
     >
       <Icon name={icons.eraser}/>
     </button>
@@ -148,7 +148,10 @@ view Toolbar(challenge: Challenge, level: Level?, game: sitting) {
     >
       <Icon name={icons.link}/>
     </button>
-    <button disabled={game.is_solved} on.click={if game.hint is none { game.ask_for_hint() }}>
+    <button
+      disabled={sitting.is_solved}
+      on.click={if sitting.hint is none { sitting.ask_for_hint() }}
+    >
       <Icon name={icons.lightbulb}/>"Hint"
     </button>
   </div>

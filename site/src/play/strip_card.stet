@@ -1,18 +1,18 @@
 // A close look at one strip: its tiles laid out flat, and its count as a sum of products.
 import icons { Icon }
-import ../drawing/shapes { cell_shape, flat_shape }
+import ../drawing/shapes { cell_shape, flat_shape, stencil_view_box }
 import ../rules/clue { Clue }
 import ../rules/counting { Part }
 import ../rules/grid { Strip, positions }
 import ../rules/marks { Marks, thread_of }
 import ../rules/stencils { Cell, Scale, Stencils, cell_at }
 import ../rules/tally { Share, factor_span, part_span, shares_of, span_of, standing_of }
-import ./session { sitting }
+import ./sitting { sitting }
 
 // `on.point` tells which part is pointed at.
-pub view StripCard(clue: Clue, solution: Stencils, game: sitting, on.point: Part?) {
-  live standing = standing_of(clue, game.marks)
-  live is_split = game.is_split(clue.strip())
+pub view StripCard(clue: Clue, solution: Stencils, sitting: sitting, on.point: Part?) {
+  live standing = standing_of(clue, sitting.marks)
+  live is_split = sitting.is_split(clue.strip())
   live shares = shares_of(clue, solution)
 
   <section class="panel strip-card" aria-label="Strip">
@@ -20,17 +20,17 @@ pub view StripCard(clue: Clue, solution: Stencils, game: sitting, on.point: Part
       <div>
         <h3>"Strip {clue.name()} has {clue.count.with_noun("piece", "pieces")}"</h3>
         <p class="so-far {@standing.name}">
-          "Your marks leave {span_of(clue, game.marks).text()}: {@standing.label}"
+          "Your marks leave {span_of(clue, sitting.marks).text()}: {@standing.label}"
         </p>
       </div>
-      <button class="ghost icon" aria-label="Previous strip" on.click={game.browse(-1)}>
+      <button class="ghost icon" aria-label="Previous strip" on.click={sitting.browse(-1)}>
         <Icon name={icons.chevron_left}/>
       </button>
-      <button class="ghost icon" aria-label="Next strip" on.click={game.browse(1)}>
+      <button class="ghost icon" aria-label="Next strip" on.click={sitting.browse(1)}>
         <Icon name={icons.chevron_right}/>
       </button>
     </header>
-    <FlatStrip strip={clue.strip()} marks={game.marks}/>
+    <FlatStrip strip={clue.strip()} marks={sitting.marks}/>
     <ol class="parts" on.pointerleave={on.point(none)}>
       for at, share in @shares key at {
         <li
@@ -39,7 +39,7 @@ pub view StripCard(clue: Clue, solution: Stencils, game: sitting, on.point: Part
           on.focus={on.point(share.part)}
           on.blur={on.point(none)}
         >
-          <Product share={share} marks={game.marks} is_split={@is_split}/>
+          <Product share={share} marks={sitting.marks} is_split={@is_split}/>
         </li>
       }
     </ol>
@@ -52,11 +52,11 @@ pub view StripCard(clue: Clue, solution: Stencils, game: sitting, on.point: Part
         <strong class="sum">
           "{@shares.map(share => "{share.pieces}").join(" + ")} = {clue.count}"
         </strong>
-      } else if @shares.size > 1 and not game.is_solved {
+      } else if @shares.size > 1 and not sitting.is_solved {
         <button
           class="small"
           data-tip="A hint: see what each row really adds"
-          on.click={game.split(clue.strip())}
+          on.click={sitting.split(clue.strip())}
         >
           <Icon name={icons.split}/>"Split the {clue.count}"
         </button>
@@ -88,7 +88,7 @@ view Product(share: Share, marks: Marks, is_split: Bool) {
 
 view Factor(scale: Scale, crossed: [Cell], marks: Marks) {
   <span class="factor scale-{scale.name}">
-    <svg viewBox="-31 -1 62 54" aria-hidden="true">
+    <svg viewBox={stencil_view_box} aria-hidden="true">
       for position in positions {
         cell = cell_at(scale, position)
         <polygon

@@ -37,14 +37,14 @@ fn random_action(edit rng: Rng) -> Action {
   }
 }
 
-// Opening two tabs is slow, so this has a few long sessions in place of many generated ones.
+// Opening two tabs is slow, so this has a few long sittings in place of many generated ones.
 test "two tabs agree with a plain model, starting from random saved marks" with test_tabs {
   set_time_limit(120s)
   (seed, cells_right) = each((1, 0), (2, 7), (3, 9))
   var rng = random.new(seed)
   var saved = List.filled_by(27, _ => Mark.all[rng.below(3)])
 
-  // A head start lets a session reach a solved puzzle, and go on from there.
+  // A head start lets a sitting reach a solved puzzle, and go on from there.
   for at in 0..cells_right { saved[at] = mark_for(answer[at] == '#') }
   tabs = [open_tab("/"), open_tab("/")]
   tabs[0].store(:local, "progress", `{"records":{"warmup-1":{"marks":` + json.encode(saved) + `}}}`)
