@@ -11,7 +11,7 @@ import ./play/play { Play }
 import ./progress
 import ./rules/book { entries }
 import ./rules/challenge { Challenge }
-import ./studio { Studio }
+import ./studio/studio { Studio }
 
 const config = site.Config { base: "./" }
 

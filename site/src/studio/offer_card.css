@@ -7,9 +7,3 @@
 
 @keyframes stay-lit { from, to { opacity: 1 } }
 @keyframes stay-hidden { from, to { opacity: 0 } }
-
-button[aria-pressed="true"] { background: #414176; box-shadow: inset 0 0 0 1.5px var(--thread) }
-
-@media (forced-colors: active) {
-  button[aria-pressed="true"] { background: CanvasText; color: Canvas }
-}

@@ -1,10 +1,12 @@
 import json
+import random
 import test_tabs { BrowserTab, css, open_tab, role, wait }
-import ./rules/challenge { Challenge }
-import ./rules/lace_code
-import ./rules/level { level_of }
-import ./rules/link { Link }
-import ./steps { cell, enter, pin, six_pins, stencil }
+import ../rules/challenge { Challenge }
+import ../rules/lace_code
+import ../rules/level { level_of }
+import ../rules/link { Link }
+import ../rules/stencils { Stencils, stencils_from }
+import ../steps { cell, enter, pin, six_pins, stencil }
 
 with test_tabs
 
