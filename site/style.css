@@ -75,7 +75,7 @@ h1, h2, h3 { margin: 0; font-family: var(--font-heading); font-weight: 500 }
 .masthead nav > :is(:hover, [aria-current]) { background: #ffffff14; color: var(--thread) }
 
 /* This hears the shortcuts, so it's given the focus when a focused card goes away. */
-.sitting { outline: none }
+.screen { outline: none }
 
 /* Playing and designing share this layout, with the lace on one side and the tools on the other. */
 .bench {

@@ -6,6 +6,7 @@ import widgets/toasts
 import widgets/tooltips
 import ./drawing/keepsake { Dye }
 import ./help { Help }
+import ./keyboard
 import ./pattern_book { PatternBook }
 import ./play/play { Play }
 import ./progress
@@ -37,19 +38,21 @@ task follow_address {
 }
 
 view Page() {
-  if @screen == :play and @challenge is some(challenge) {
-    <Play key={challenge.name} challenge={challenge}><Masthead/></Play>
-  } else {
-    // The studio's shortcuts are heard here, so that they work from the masthead too.
-    <div class="sitting" on.keydown={if @screen == :studio { studio.press(event) }}>
-      <Masthead/>
-      match @screen {
-        :play => <NoSuchPuzzle/>
-        :book => <PatternBook/>
-        :studio => <Studio/>
+  live playing = if @screen == :play { @challenge } else { none }
+
+  // Each puzzle starts afresh, masthead and all. The other screens leave the focus where it is.
+  <div key={@playing?.name} class="screen" on.keydown={keyboard.hear(event)}>
+    <Masthead/>
+    match @screen {
+      :play => if @playing is some(challenge) {
+        <Play challenge={challenge}/>
+      } else {
+        <NoSuchPuzzle/>
       }
-    </div>
-  }
+      :book => <PatternBook/>
+      :studio => <Studio/>
+    }
+  </div>
   <Dye/>
   <toasts.ToastList/>
   <tooltips.Tooltips/>

@@ -1,4 +1,4 @@
-// The keyboard's shortcuts. The screens that hear them and How to play all read these lists.
+// The keyboard's shortcuts. The screens that obey them and How to play all read these lists.
 import widgets/shortcuts
 
 pub type Command = hint | undo | redo | next_strip | previous_strip

@@ -1,12 +1,12 @@
 // The screen on which a puzzle is solved.
 import icons { Icon }
-import widgets/shortcuts
 import ../background { in_background }
 import ../commands { puzzle_commands, undo_commands }
 import ../drawing/lace { Lace, Spotlight }
 import ../drawing/pinning { pinning_for }
 import ../drawing/pins { Pins }
 import ../drawing/stencil_editor { StencilEditor }
+import ../keyboard { Press, Shortcuts }
 import ../level_badge { LevelBadge }
 import ../rules/challenge { Challenge }
 import ../rules/clue { strips_of }
@@ -22,16 +22,13 @@ import ./sitting { sitting }
 import ./solved_card { SolvedCard }
 import ./strip_card { StripCard }
 
-// The children are drawn above the puzzle, and the shortcuts work from there too.
-pub view Play(challenge: Challenge, children: view()) {
+pub view Play(challenge: Challenge) {
   live this_sitting = sitting(challenge)
-  var listener = shortcuts.Listener()
 
-  fn press(key: KeyEvent) {
-    command = @listener.press(key, undo_commands + puzzle_commands) else return
-    match command {
+  fn obey(press: Press) {
+    match press.command {
       // A key that's held down would give the whole puzzle away.
-      :hint => if not key.repeat { @this_sitting.ask_for_hint() }
+      :hint => if not press.is_repeat { @this_sitting.ask_for_hint() }
       :undo => @this_sitting.step_back()
       :redo => @this_sitting.step_forward()
       :next_strip => @this_sitting.browse(1)
@@ -39,10 +36,8 @@ pub view Play(challenge: Challenge, children: view()) {
     }
   }
 
-  <div class="sitting" on.keydown={press(event)}>
-    children()
-    <Bench challenge={challenge} sitting={@this_sitting}/>
-  </div>
+  <Shortcuts commands={undo_commands + puzzle_commands} on.press={obey(value)}/>
+  <Bench challenge={challenge} sitting={@this_sitting}/>
 }
 
 view Bench(challenge: Challenge, sitting: sitting) {

@@ -2,7 +2,7 @@
 import icons { Icon }
 import ./draft
 
-pub view PinsCard(edit shows_pins: Bool) {
+pub view PinsCard(shows_pins: Bool, on.toggle) {
   // Its button is about to go, so the focus moves to the one beside it.
   fn give_up_pins() {
     draft.give_up_pins()
@@ -11,7 +11,7 @@ pub view PinsCard(edit shows_pins: Bool) {
 
   <section class="panel">
     <div class="row">
-      <button id="choose-pins" aria-pressed={@shows_pins} on.click={@shows_pins = not @shows_pins}>
+      <button id="choose-pins" aria-pressed={shows_pins} on.click={on.toggle()}>
         <Icon name={icons.pin}/>"Choose the pins"
       </button>
       if draft.own_pins is not none {
@@ -25,7 +25,7 @@ pub view PinsCard(edit shows_pins: Bool) {
         "The page chooses the pins until you change one."
       }
     </p>
-    if @shows_pins {
+    if shows_pins {
       <p>"Click a faint pin to put it on, or a bright one to take it off."</p>
     }
   </section>

@@ -1,6 +1,5 @@
 // Where someone cuts a lace of their own, and turns it into a puzzle for a friend.
 import icons { Icon }
-import widgets/shortcuts
 import widgets/toasts
 import ../commands { undo_commands }
 import ../drawing/lace { Lace }
@@ -8,6 +7,7 @@ import ../drawing/pinning { pinning_for }
 import ../drawing/pins { PinSwitches }
 import ../drawing/shapes { lace_frame }
 import ../drawing/stencil_editor { Move, StencilEditor }
+import ../keyboard { Press, Shortcuts }
 import ../rules/grid { Strip, strips }
 import ../rules/marks { marks_of }
 import ../rules/offer { plain_pins }
@@ -21,12 +21,10 @@ import ./pins_card { PinsCard }
 
 // This outlasts a visit to another screen.
 var shows_pins = false
-var listener = shortcuts.Listener()
 
-pub fn press(key: KeyEvent) {
-  command = @listener.press(key, undo_commands)
-  if command == :undo { draft.step_back() }
-  if command == :redo { draft.step_forward() }
+fn obey(press: Press) {
+  if press.command == :undo { draft.step_back() }
+  if press.command == :redo { draft.step_forward() }
 }
 
 fn cut_or_keep(move: Move) {
@@ -50,6 +48,7 @@ pub view Studio() {
     draft.switch_pin(strip, @judge.pins else plain_pins(draft.stencils))
   }
 
+  <Shortcuts commands={undo_commands} on.press={obey(value)}/>
   <main class="bench">
     <div class="picture">
       <Lace
@@ -91,7 +90,7 @@ pub view Studio() {
         <p>"Click a cell to cut it or put it back, and watch it echo."</p>
         <p>"This lace has {piece_product(draft.stencils)}."</p>
       </section>
-      <PinsCard shows_pins={edit @shows_pins}/>
+      <PinsCard shows_pins={@shows_pins} on.toggle={@shows_pins = not @shows_pins}/>
       <OfferCard judge={@judge}/>
     </div>
   </main>
