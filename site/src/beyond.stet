@@ -2,10 +2,9 @@
 import ./progress { Record }
 import ./rules/link { Link }
 import ./rules/marks { blank }
-import ./rules/stencils { Stencils }
+import ./stage { Stage, stage_of }
 
-// A puzzle that's been found has its lace. One that's only begun has none.
-pub data Listing { name: Text, lace: Stencils? }
+pub data Listing { name: Text, stage: Stage }
 
 // Whether its pins make a puzzle isn't looked at here, since that takes time.
 fn listing_of(name: Str, record: Record) -> Listing? {
@@ -18,24 +17,21 @@ fn listing_of(name: Str, record: Record) -> Listing? {
       and (record.found == link.stencils or (record.marks is some(marks) and marks != blank)))
 
   // A lace is shown just when it's been found, and is the one that the link leads to.
-  claim if result is some(listing) {
-    listing.lace == if record.found == Link.read(name)?.stencils { record.found } else { none }
+  claim if result is some(listing) and Link.read(name) is some(link) {
+    listing.stage == if record.found == link.stencils { :found(link.stencils) } else { :begun }
   }
 
   link = try Link.read(name)
 
   // A link only ever uses the record under its own spelling.
   if link.text() != name { return none }
-
-  // A save may have been written by hand, so its lace only counts if it's the puzzle's own.
-  if record.found == link.stencils { return Listing { name, lace: link.stencils } }
-  marks = try record.marks
-  if marks != blank { Listing { name, lace: none } } else { none }
+  stage = stage_of(record, link.stencils)
+  if stage == :new { none } else { Listing { name, stage } }
 }
 
 // Begun ones come first. Within a group, the latest comes first, and those from older saves last.
 spec fn may_precede(earlier: Listing, later: Listing, recent: [Text]) -> Bool {
-  if (earlier.lace is none) != (later.lace is none) { return earlier.lace is none }
+  if (earlier.stage == :begun) != (later.stage == :begun) { return earlier.stage == :begun }
   later_change = recent.find(later.name) else return true
   recent.find(earlier.name) is some(earlier_change) and earlier_change >= later_change
 }
@@ -57,5 +53,5 @@ pub fn listings_of(records: Map<Text, Record>, recent: [Text]) -> List<Listing> 
     if listing_of(name, record) is some(listing) { listings.push(listing) }
   }
 
-  listings.sorted_by(listing => (listing.lace is not none, -(recent.find(listing.name) else -1)))
+  listings.sorted_by(listing => (listing.stage != :begun, -(recent.find(listing.name) else -1)))
 }

@@ -9,14 +9,14 @@ import ./progress
 import ./rules/book { Entry, chapters, entries }
 import ./rules/challenge { Challenge }
 import ./rules/level { Level, fair_levels, level_of }
+import ./stage { Stage, stage_of }
 
-// A save may have been written by hand, so its lace only counts if it's the puzzle's own.
-fn is_found(entry: Entry) -> Bool {
-  progress.record_of(entry.name()).found is some(lace) and lace == entry.solution()
+fn stage_in_book(entry: Entry) -> Stage {
+  stage_of(progress.record_of(entry.name()), entry.solution(), given: entry.given())
 }
 
 pub view PatternBook() {
-  live found = entries.count(entry => is_found(entry))
+  live found = entries.count(entry => stage_in_book(entry) is :found(_))
 
   <main class="book">
     <hgroup>
@@ -39,28 +39,27 @@ pub view PatternBook() {
 }
 
 view Swatch(entry: Entry) {
-  live record = progress.record_of(entry.name())
-  live has_lace = is_found(entry)
-  live is_marked = @record.marks is some(marks) and entry.has_own_mark(marks)
-  live state = if @has_lace { "found" } else if @is_marked { "begun" } else { "new" }
+  live stage = stage_in_book(entry)
+  live word = @stage.word()
 
-  <a href="?play={entry.name()}" aria-label="{entry.title()}, {@state}" data-state={@state}>
-    if @has_lace {
-      <Keepsake stencils={entry.solution()}/>
-    } else {
-      <Uncut sign="{entry.number}"/>
-    }
+  <a href="?play={entry.name()}" aria-label="{entry.title()}, {@word}" data-state={@word}>
+    <Picture stage={@stage} sign="{entry.number}"/>
     <small>
-      if @has_lace or @is_marked { "{entry.number} · {@state}" }
+      if @stage != :new { "{entry.number} · {@word}" }
     </small>
   </a>
 }
 
-view Uncut(sign: Str) {
-  <svg class="uncut" viewBox={stencil_view_box} aria-hidden="true">
-    <polygon points="0,0 30,52 -30,52"/>
-    <text y="40">{sign}</text>
-  </svg>
+// The lace if it's been found, and otherwise an uncut triangle with a sign on it.
+view Picture(stage: Stage, sign: Str) {
+  if stage is :found(lace) {
+    <Keepsake stencils={lace}/>
+  } else {
+    <svg class="uncut" viewBox={stencil_view_box} aria-hidden="true">
+      <polygon points="0,0 30,52 -30,52"/>
+      <text y="40">{sign}</text>
+    </svg>
+  }
 }
 
 // It's none if the name opens no puzzle.
@@ -107,14 +106,14 @@ view Beyond() {
 }
 
 view LooseSwatch(listing: Listing, level: Level) {
-  live state = if listing.lace is none { "begun" } else { "found" }
+  live word = listing.stage.word()
 
   // The start of its link tells one begun puzzle from another.
   live code = listing.name.first_bytes(12)
 
-  <a href="?play={listing.name}" aria-label="{@code}, {level.label}, {@state}" data-state={@state}>
-    if listing.lace is some(lace) { <Keepsake stencils={lace}/> } else { <Uncut sign="?"/> }
+  <a href="?play={listing.name}" aria-label="{@code}, {level.label}, {@word}" data-state={@word}>
+    <Picture stage={listing.stage} sign="?"/>
     <LevelBadge level={level}/>
-    <small>{@code} <br/> {@state}</small>
+    <small>{@code} <br/> {@word}</small>
   </a>
 }

@@ -3,9 +3,8 @@ import ./efforts { book_recipe }
 import ./generator { generate, puzzle_for }
 import ./grid { strips }
 import ./level { FairLevel, fair_levels }
-import ./marks { Marks }
 import ./puzzle { Puzzle }
-import ./stencils { Scale, Stencils, cells, scale_of, stencils_from }
+import ./stencils { Scale, Stencils, stencils_from }
 
 // The book opens with warm-ups, and then has a chapter for each level that takes no guessing.
 pub type Chapter = warmups | graded(FairLevel)
@@ -93,10 +92,4 @@ const warmup_laces = [
 // A warm-up leaves only one stencil to find, and each leaves a different one.
 pub fn Entry.given(self) -> List<Scale> {
   Scale.all.filter(scale => @chapter == :warmups and Int(scale) != @number - 1)
-}
-
-// Saved marks include the given stencils, which aren't the player's own.
-pub fn Entry.has_own_mark(self, marks: Marks) -> Bool {
-  given = @given()
-  cells.any(cell => marks[cell] != :open and not given.has(scale_of(cell)))
 }
