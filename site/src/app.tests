@@ -1,4 +1,6 @@
 import test_tabs { BrowserTab, css, open_blank_tab, open_tab, wait }
+import ./rules/lace_code
+import ./rules/stencils { stencils_from }
 import ./steps { cell, enter, pin, six_pins, stencil, tiles_in }
 
 with test_tabs
@@ -184,4 +186,10 @@ test "every spelling of a link with pins shares its marks, and no other puzzle d
 test "a link with bad pins is refused like any other" {
   name = each("lace-4eaa43f-A6-B9-C2-C4-C16", "{six_pins}-c19", "{six_pins}-", "gentle-1-A3")
   expect open_tab("/?play={name}").is_visible("That link doesn’t lead to a puzzle")
+}
+
+test "a link can't be made by hand for stencils that break the rules" {
+  broken = stencils_from(each("######### ......... #########", "######### ######### ##.###.##"))
+  expect open_tab("/?play={lace_code.encode(broken)}")
+    .is_visible("That link doesn’t lead to a puzzle")
 }

@@ -6,7 +6,11 @@ pub const six_pins = "lace-4eaa43f-A6-B9-C2-C4-C16-C19"
 
 pub fn cell(number: Int) -> Text { css("#cell-{number}") }
 
+// A pin's count, which is where it's clicked.
 pub fn pin(strip: Str) -> Text { css("[data-strip={strip}] text") }
+
+// A pin's whole head, which is what takes the focus.
+pub fn pin_head(strip: Str) -> Text { css("[data-strip={strip}]") }
 
 // Marks open cells, starting at `first`. In the picture, # is kept, . is cut and ? is left alone.
 pub fn enter(tab: BrowserTab, picture: Str, first: Int = 0) {
@@ -26,6 +30,10 @@ pub fn stencil(tab: BrowserTab, first: Int = 0) -> Text {
   }
 
   picture
+}
+
+pub fn all_stencils(tab: BrowserTab) -> Text {
+  [0, 9, 18].map(first => stencil(tab, first: first)).join(" ")
 }
 
 // How many tiles a path draws.

@@ -1,6 +1,7 @@
-import test_tabs { BoundingBox, BrowserTab, css, open_blank_tab, open_tab }
+import test_tabs { BoundingBox, BrowserTab, css, open_blank_tab, open_tab, role }
 import ../rules/grid { strips }
-import ../steps { cell, pin }
+import ../steps { cell, pin, pin_head }
+import ../studio/studio_steps { expect_bright, open_pins, ten }
 import ./shapes { Point }
 
 with test_tabs
@@ -134,7 +135,7 @@ test "a pin shows its name while it's pointed at, focused, chosen or named by a 
   expect tab.texts(names).is_empty()
   tab.hover(pin("A10"))
   expect tab.texts(names) == ["A10"]
-  tab.focus(css("[data-strip=C27]"))
+  tab.focus(pin_head("C27"))
   tab.hover(css("h2"))
   expect tab.texts(names) == ["C27"]
   tab.click(pin("B14"))
@@ -146,4 +147,47 @@ test "a pin shows its name while it's pointed at, focused, chosen or named by a 
   // The hint still names its pin when another is chosen.
   tab.click(pin("A3"))
   expect tab.texts(names) == ["A3", "B2"]
+}
+
+test "a pin in the studio shows its name while it's pointed at or focused" {
+  tab = open_pins()
+  names = css(".pin-name")
+  expect tab.texts(names).is_empty()
+  tab.hover(pin("B9"))
+  expect tab.texts(names) == ["B9"]
+  tab.focus(pin_head("C10"))
+  tab.hover(css("h2"))
+  expect tab.texts(names) == ["C10"]
+  expect tab.is_visible(role(:switch, "Strip C10 has 9"))
+}
+
+test "Tab stops once at each side's pins, and the arrows move along it" {
+  set_time_limit(120s)
+  tab = open_pins()
+  tab.focus("How to play")
+  for (key, name) in [
+    ("tab", "A1"), ("up", "A1"), ("down", "A2"), ("right", "A3"), ("space", "A3"),
+    ("tab", "B1"), ("up", "B2"), ("right", "B3"), ("down", "B2"), ("enter", "B2"),
+    ("tab", "C1"), ("end", "C27"), ("right", "C27"), ("left", "C26"),
+    ("shift+tab", "B2"), ("home", "B1"), ("shift+tab", "A3"),
+  ] {
+    tab.press(key)
+    expect tab.is_focused(pin_head(name)) and tab.texts(css(".pin-name")) == [name]
+  }
+
+  expect_bright(tab, "B2 {ten}")
+}
+
+test "all 81 pins are on the screen, and clear of the tools" {
+  set_time_limit(120s)
+  tab = open_pins()
+  for width in [1280, 900, 390] {
+    tab.resize(width, 800)
+    (above, beside) = (tab.bounding_box(css(".toolbar")), tab.bounding_box(css(".stencils")))
+    heads = tab.bounding_boxes(css(".pin circle"))
+    expect heads.size == 81 and not tab.overflows_horizontally(css("html"))
+    for head in heads {
+      expect head.x >= 0.0 and not head.overlaps(above) and not head.overlaps(beside)
+    }
+  }
 }

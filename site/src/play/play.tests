@@ -1,14 +1,13 @@
 import test_tabs { css, open_tab, wait }
 import ../rules/grid { strips }
-import ../steps { cell, enter, six_pins, stencil, tiles_in }
+import ../steps { all_stencils, cell, enter, six_pins, stencil, tiles_in }
 
 with test_tabs
 
 test "the first puzzle shows its counts, and gives two stencils" {
   tab = open_tab("/")
   expect tab.texts(css(".pin")) == ["1", "3", "1", "2", "20", "46", "2", "3", "18"]
-  expect [0, 9, 18].map(first => stencil(tab, first: first))
-    == ["?????????", "##.##.#.#", "######.##"]
+  expect all_stencils(tab) == "????????? ##.##.#.# ######.##"
   expect tab.is_visible("To warm up, two are given. Find the large one.")
   expect tab.count(css(".tile")) == 729
   expect tab.count(css(".tile.nearly")) == 9 * 6 * 8
@@ -20,7 +19,7 @@ test "the other warm-ups leave the middle stencil to find, and then the small on
     ("warmup-3", "######### ##.##.#.# ?????????", "small"),
   )
   tab = open_tab("/?play={name}")
-  expect [0, 9, 18].map(first => stencil(tab, first: first)).join(" ") == picture
+  expect all_stencils(tab) == picture
   expect tab.is_visible("To warm up, two are given. Find the {scale} one.")
 }
 

@@ -1,5 +1,5 @@
 import test_tabs { css, open_tab }
-import ../steps { enter, pin, tiles_in }
+import ../steps { enter, pin, pin_head, tiles_in }
 
 with test_tabs
 
@@ -118,5 +118,5 @@ test "the card and the pin put each verdict into words" {
   tab.click(pin("B15"))
   enter(tab, picture)
   expect tab.is_visible("Your marks leave {left}: {verdict}")
-  expect tab.attribute(css("[data-strip=B15]"), "aria-label") == "Strip B15 has 20, {verdict}"
+  expect tab.attribute(pin_head("B15"), "aria-label") == "Strip B15 has 20, {verdict}"
 }
