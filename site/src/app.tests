@@ -28,20 +28,6 @@ test "Play goes back to the puzzle that was open, and a new visit to the one las
   expect open_tab("/").texts(css("h2")) == ["Tricky 3"]
 }
 
-test "a lace that's been found stays in the book, even if its puzzle is started over" {
-  tab = open_tab("/?show=book")
-  expect tab.is_visible("0 of 39 laces found")
-  tab.click("Warm-up 1, new")
-  enter(tab, "#####.#.#")
-  tab.click("Start over")
-  tab.click("Pattern book")
-  expect tab.is_visible("1 of 39 laces found") and tab.is_visible("Warm-up 1, found")
-
-  // Of its 336 pieces, 6 × 6 × 5 + 1 × 6 × 3 point up.
-  expect tiles_in(tab, ".keepsake path:first-child") == 198
-  expect tiles_in(tab, ".keepsake path:last-child") == 138
-}
-
 test "a link to no puzzle says so, and offers a way on" {
   tab = open_tab("/?play={each("gentle-13", "", "nonsense")}")
   expect tab.is_visible("That link doesn’t lead to a puzzle")

@@ -1,4 +1,5 @@
 import test_tabs { BrowserTab, css, open_tab, wait }
+import ./progress { Record, save_progress }
 import ./rules/book { entries }
 import ./rules/lace_code
 import ./steps { cell }
@@ -71,10 +72,7 @@ test "a lace isn't dealt if it has progress, even progress that was saved during
   has_progress = each(false, true)
   tab = open_tab("/?show=book")
   tab.click("Deal a new Gentle puzzle")
-  if has_progress {
-    tab.store(:local, "progress", `{"records": {"` + first + `": {"hints": 1}}}`)
-  }
-
+  if has_progress { save_progress(tab, [(first, Record { hints: 1 })]) }
   wait(1m)
   expect tab.texts(css(".level")) == ["Gentle"]
   expect tab.address().contains(first) != has_progress

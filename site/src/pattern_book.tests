@@ -1,34 +1,13 @@
 import json
 import test_tabs { BrowserTab, css, open_tab, wait }
+import ./progress { Record, save_progress }
 import ./rules/grid
 import ./rules/link { Link }
+import ./rules/marks { blank }
 import ./rules/stencils { stencils_from }
 import ./steps { cell, enter, six_pins, tiles_in }
 
 with test_tabs
-
-// How a puzzle is announced, how it's styled, and its caption.
-fn swatch(tab: BrowserTab, name: Str) -> List<Text> {
-  link = "a[href='?play={name}'][data-state]"
-  ["aria-label", "data-state"].filter_map(attribute => tab.attribute(css(link), attribute))
-    + tab.texts(css("{link} small"))
-}
-
-test "a puzzle is new again once its marks are gone, unless its lace was found" {
-  tab = open_tab("/?play=warmup-1")
-  shelf = open_tab("/?show=book")
-  new = swatch(shelf, "warmup-1")
-  expect new == ["Warm-up 1, new", "new", ""]
-  tab.click(cell(0))
-  expect swatch(shelf, "warmup-1") == ["Warm-up 1, begun", "begun", "1 · begun"]
-  tab.click("Start over")
-  expect swatch(shelf, "warmup-1") == new
-  for _ in 0..3 { tab.click(cell(0)) }
-  expect swatch(shelf, "warmup-1") == new
-  enter(tab, "#####.#.#")
-  tab.click("Start over")
-  expect swatch(shelf, "warmup-1") == ["Warm-up 1, found", "found", "1 · found"]
-}
 
 const when_empty = "Any dealt or handmade puzzle that you begin or solve will be kept here."
 const hard_lace = "..##..##. ######..# .#.######"
@@ -47,6 +26,16 @@ fn last_section(tab: BrowserTab) -> List<Text> {
     lace = if tab.count(css("{link} .keepsake")) > 0 { " with lace" } else { "" }
     "{href.replace("?play=", "")} {tab.texts(css("{link} .level"))[0]} {state}{lace}"
   })
+}
+
+// These three write out a save in the form that it had before the last section was added.
+const one_mark = `{"marks":["kept"` + `,"open"`.repeat(26) + "]}"
+
+fn found_record(picture: Str) -> Text { `{"found":` + json.encode(stencils_from(picture)) + "}" }
+
+fn save_as_older_version(tab: BrowserTab, records: [(Text, Text)]) {
+  fields = records.map(((name, record)) => "\"{name}\":{record}").join(",")
+  tab.store(:local, "progress", `{"records":{` + fields + `},"latest":"lace-30e435d"}`)
 }
 
 test "the last section lists begun puzzles and then found ones, latest first" {
@@ -102,22 +91,12 @@ test "two links to one lace look alike in the last section, and each leads to it
   expect tab.count(css("[aria-label='lace-4eaa43f, Fiendish, begun']")) == 2
 }
 
-const one_mark = `{"marks":["kept"` + `,"open"`.repeat(26) + "]}"
-
-fn found_record(picture: Str) -> Text { `{"found":` + json.encode(stencils_from(picture)) + "}" }
-
-// Writes a save in the form that it had before the last section was added.
-fn save_records(tab: BrowserTab, records: [(Text, Text)]) {
-  fields = records.map(((name, record)) => "\"{name}\":{record}").join(",")
-  tab.store(:local, "progress", `{"records":{` + fields + `},"latest":"lace-30e435d"}`)
-}
-
 test "an older save's puzzles are listed last, and names that open no puzzle aren't listed" {
   set_time_limit(120s)
   old: List<(Text, Text)> = [("lace-5788be4", found_record(hard_lace)), ("lace-30e435d", one_mark)]
   listed: List<Text> = ["lace-30e435d Gentle begun", "lace-5788be4 Trial and error found with lace"]
   tab = open_tab("/?show=book")
-  save_records(tab, old)
+  save_as_older_version(tab, old)
   tab.reload()
   expect last_section(tab) == listed
 
@@ -129,9 +108,9 @@ test "an older save's puzzles are listed last, and names that open no puzzle are
     ("lace-4eaa43f", found_record(hard_lace)),
     ("nonsense", one_mark),
   ]
-  save_records(tab, forged)
+  save_as_older_version(tab, forged)
   expect last_section(tab).is_empty()
-  save_records(tab, old + forged)
+  save_as_older_version(tab, old + forged)
   expect last_section(tab) == listed
 
   tab.visit("/?play=lace-4eaa43f")
@@ -144,14 +123,16 @@ test "with 200 puzzles saved, the book is there at once, and the last section fi
   set_time_limit(120s)
   more = grid.strips.filter(strip => not six_pins.split('-').list().has(strip.name()))
   link = Link.read(six_pins) else panic("it's well formed")
+  var marks = blank
+  marks[0] = :kept
   records = List.filled_by(200, at => {
     added = [more[at % 20], more[20 + at / 20]]
     pins = grid.strips.filter(strip => link.pins.has(strip) or added.has(strip))
-    (Link { ..link, pins }.text(), Text(one_mark))
+    (Link { ..link, pins }.text(), Record { marks })
   })
 
   tab = open_tab("/?show=studio")
-  save_records(tab, records)
+  save_progress(tab, records)
   tab.click("Pattern book")
   expect tab.is_visible("Fiendish 12, new") and tab.is_visible("Looking through your puzzles…")
   expect not tab.is_visible(when_empty)

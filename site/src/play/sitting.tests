@@ -1,7 +1,9 @@
-import json
 import random { Rng }
 import test_tabs { css, open_tab }
-import ../steps { cell, stencil }
+import ../progress { Record, save_progress }
+import ../steps { cell, enter, stencil }
+
+with test_tabs
 
 type Action = keep(Cell) | cut(Cell) | clear(Cell) | undo | redo | start_over | take_hint | reload
 
@@ -37,17 +39,57 @@ fn random_action(edit rng: Rng) -> Action {
   }
 }
 
+test "two tabs work on one puzzle, and neither undoes the other's marks" {
+  first = open_tab("/")
+  second = open_tab("/")
+  first.click(cell(0))
+  first.click("Hint")
+  second.click(cell(1))
+  expect first.is_disabled("Undo")
+  expect first.count(css(".hint")) == 0
+  first.click(cell(2))
+  expect [stencil(first), stencil(second)] == ["###??????", "###??????"]
+}
+
+test "starting over can still be undone after a mark in another tab's puzzle" {
+  first = open_tab("/?play=gentle-1")
+  second = open_tab("/?play=gentle-2")
+  enter(first, "##..")
+  first.click("Start over")
+  second.click(cell(0))
+  first.click("Undo")
+  expect stencil(first) == "##..?????"
+}
+
+test "another tab's save ends Undo, Redo and a hint just when it changes this tab's marks" {
+  set_time_limit(120s)
+  first = open_tab("/?play=warmup-1")
+  second = open_tab("/?play={each("warmup-1", "gentle-1")}")
+  second.press("n")
+  second.press("p")
+  split = css(".strip-card footer button")
+  for target in [split, "Hint", cell(8), "Start over"] {
+    for step in [cell(0), cell(1), "Undo", "Hint"] { first.click(step) }
+    before = stencil(first)
+    second.click(target)
+    is_changed = stencil(first) != before
+    expect [first.is_disabled("Undo"), first.is_disabled("Redo"), first.count(css(".hint")) == 0]
+      == [is_changed; 3]
+  }
+}
+
 // Opening two tabs is slow, so this has a few long sittings in place of many generated ones.
-test "two tabs agree with a plain model, starting from random saved marks" with test_tabs {
+test "two tabs agree with a plain model, starting from random saved marks" {
   set_time_limit(120s)
   (seed, cells_right) = each((1, 0), (2, 7), (3, 9))
   var rng = random.new(seed)
-  var saved = List.filled_by(27, _ => Mark.all[rng.below(3)])
+  var saved = blank
+  for at in 0..27 { saved[at] = Mark.all[rng.below(3)] }
 
   // A head start lets a sitting reach a solved puzzle, and go on from there.
   for at in 0..cells_right { saved[at] = mark_for(answer[at] == '#') }
   tabs = [open_tab("/"), open_tab("/")]
-  tabs[0].store(:local, "progress", `{"records":{"warmup-1":{"marks":` + json.encode(saved) + `}}}`)
+  save_progress(tabs[0], [("warmup-1", Record { marks: saved })])
   var picture = saved[..9].map(mark => symbol(mark)).join("")
   var memories = [Memory {}, Memory {}]
   var side = 0
