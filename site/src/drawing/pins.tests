@@ -32,6 +32,17 @@ fn points_of_shaft(tab: BrowserTab, strip: Str) -> List<Text> {
   points.words().list().map(point => Text(point))
 }
 
+// Whether a round head reaches into a box.
+fn covers(head: BoundingBox, box: BoundingBox) -> Bool {
+  center = center_of(head)
+  nearest = Point {
+    x: center.x.clamp(box.x, box.x + box.width),
+    y: center.y.clamp(box.y, box.y + box.height),
+  }
+
+  center.distance(nearest) < head.width / 2.0
+}
+
 test "at 390 pixels wide, the lace is 200 or more, and up to 16 pins are 24 across and apart" {
   set_time_limit(120s)
   (name, count) = each(
@@ -103,17 +114,6 @@ test "on a phone, 16 crowded pins are large and bend, and 17 are small and strai
 
   straight = pinned.filter(strip => points_of_shaft(tab, strip).size == 2)
   expect pinned.size - straight.size == bent and straight.has("A27") and straight.has("C27")
-}
-
-// Whether a round head reaches into a box.
-fn covers(head: BoundingBox, box: BoundingBox) -> Bool {
-  center = center_of(head)
-  nearest = Point {
-    x: center.x.clamp(box.x, box.x + box.width),
-    y: center.y.clamp(box.y, box.y + box.height),
-  }
-
-  center.distance(nearest) < head.width / 2.0
 }
 
 test "with all 81 pins, none covers another's count" {

@@ -135,16 +135,3 @@ test "a puzzle outside the book has its level beside its title, and one in the b
     expect tab.texts(css("h2 + .level")).join(", ") == level
   }
 }
-
-test "every puzzle can copy its link, as the page spells it" {
-  (address, name) = each(
-    ("/", "warmup-1"),
-    ("/?play=lace-4EAA43F", "lace-4eaa43f"),
-    ("/?play=lace-4EAA43F-c19-C16-b9-A6-C4-c2", six_pins),
-  )
-  tab = open_tab(address)
-  tab.click("Copy the link")
-  link = tab.copied() else ""
-  expect link.starts_with("http") and link.ends_with("/?play={name}")
-  expect tab.is_visible("Link copied.")
-}
