@@ -1,6 +1,6 @@
 import test_tabs { css, open_tab, wait }
 import ../rules/grid { strips }
-import ../steps { all_stencils, cell, enter, six_pins, stencil, tiles_in }
+import ../steps { all_stencils, cell, enter, pin, six_pins, stencil, tiles_in }
 
 with test_tabs
 
@@ -21,6 +21,17 @@ test "the other warm-ups leave the middle stencil to find, and then the small on
   tab = open_tab("/?play={name}")
   expect all_stencils(tab) == picture
   expect tab.is_visible("To warm up, two are given. Find the {scale} one.")
+}
+
+test "the example in README.md runs as it's shown" {
+  tab = open_tab("/?play=gentle-4")
+  expect tab.texts(css("h2")) == ["Gentle 4"]
+  tab.click(pin("A1"))
+  expect tab.is_visible("Strip A1 has 1 piece") and tab.count(css(".cell.lit")) == 3
+  for number in [0, 9, 18] { tab.click(css("#cell-{number}.lit")) }
+  expect all_stencils(tab) == "#???????? #???????? #????????"
+  expect tab.count(css(".tile.sure")) == 1 and tab.count(css(".met[data-strip=A1]")) == 1
+  expect tab.is_visible("Your marks leave 1: met")
 }
 
 test "a click keeps a cell, another cuts it and a third clears it, and the lace follows" {
